@@ -1,0 +1,17 @@
+// The two settings that the player's hand controls. They're whole numbers, so that a bend can be
+// saved and found again with nothing lost to rounding.
+
+pub const least_dip = -120
+pub const most_dip = 460
+pub const most_curl = 1000
+
+// How far the tip is pushed below the line of the handle, in tenths of a degree.
+pub type Dip = Int where least_dip <= it <= most_dip
+
+// How hard the tip is twisted back up, in thousandths of what a wrist can do.
+pub type Curl = Int where 0 <= it <= most_curl
+
+pub data Bend { dip: Dip, curl: Curl }
+
+pub fn Bend.degrees(self) -> F64 { F64(@dip) / 10.0 }
+pub fn Bend.effort(self) -> F64 { F64(@curl) / F64(most_curl) }
