@@ -1,0 +1,28 @@
+// Ways for the page tests to read the page back.
+import test_tabs { BrowserTab, css, wait }
+import ./rules/vector { Vector }
+
+pub fn set_bend(tab: BrowserTab, dip: Int, curl: Int) {
+  tab.type("Dip", "{dip}")
+  tab.type("Curl", "{curl}")
+  wait(1s)
+}
+
+pub fn text_of(tab: BrowserTab, selector: Str) -> Text { tab.texts(css(selector)).join(" | ") }
+
+pub fn number(text: Str) -> F64 { text.to_float() else panic("that isn't a number") }
+
+pub fn attribute_of(tab: BrowserTab, selector: Str, name: Str) -> Text {
+  tab.attribute(css(selector), name) else panic("the element lacks that attribute")
+}
+
+pub fn center_of(tab: BrowserTab, circle: Str) -> Vector {
+  Vector { x: number(attribute_of(tab, circle, "cx")), y: number(attribute_of(tab, circle, "cy")) }
+}
+
+pub fn points_of(tab: BrowserTab, polyline: Str) -> List<Vector> {
+  attribute_of(tab, polyline, "points").split(' ').list().map(pair => {
+    (x, y) = pair.cut(',')
+    Vector { x: number(x), y: number(y else "") }
+  })
+}

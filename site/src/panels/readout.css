@@ -1,0 +1,7 @@
+.readout { height: 7.5rem; font-variant-numeric: tabular-nums }
+p { display: flex; align-items: baseline; gap: 0.75rem }
+.note { color: var(--spirit); font: 400 4rem / 1.1 var(--font-heading) }
+.note.dull, .cents, dt { color: var(--mist) }
+dl { display: grid; grid-template-columns: repeat(3, 5.5rem); gap: 0; margin-top: 0.25rem }
+dt { font-size: 0.75rem }
+dd { margin: 0 }

@@ -1,0 +1,28 @@
+// Names the note that the blade is bent to.
+import ../rules/notes
+import ../studio
+
+pub view Readout() {
+  <section class="readout" aria-label="The note">
+    if studio.blade.spot is some(spot) {
+      <p>
+        <strong class="note">{notes.name(spot.tone.note())}</strong>
+        <span class="cents">{tuning(notes.cents_off(spot.tone.pitch()))}</span>
+      </p>
+      <dl>
+        <div><dt>"Pitch"</dt><dd>"{spot.tone.hertz.to_fixed(1)} Hz"</dd></div>
+        <div><dt>"Rings for"</dt><dd>"{spot.tone.ring_seconds.to_fixed(1)} s"</dd></div>
+        <div><dt>"From heel"</dt><dd>"{(spot.place / 10.0).to_fixed(1)} cm"</dd></div>
+      </dl>
+    } else {
+      <p><strong class="note dull">"No S"</strong><span class="cents">"only a clank"</span></p>
+    }
+  </section>
+}
+
+fn tuning(cents: Int) -> Text {
+  if cents.abs() <= 5 { return "in tune" }
+  "{cents.abs()} cents {if cents > 0 { "sharp" } else { "flat" }}"
+}
+
+expect [-6, -5, 5, 6].map(tuning) == ["6 cents flat", "in tune", "in tune", "6 cents sharp"]

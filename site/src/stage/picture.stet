@@ -1,0 +1,14 @@
+// The geometry of the picture. Its units are millimeters, and the blade's heel is at the origin.
+import ../rules/vector { Vector }
+
+pub const left = -180.0
+pub const top = -370.0
+pub const width = 880.0
+pub const height = 750.0
+
+// We look down on the blade from in front, so each millimeter of its width is drawn as this step
+// away from the smooth edge.
+pub const depth = Vector { x: 0.16, y: -0.52 }
+
+pub fn coordinates(point: Vector) -> Text { "{point.x.to_fixed(2)},{point.y.to_fixed(2)}" }
+pub fn polyline(points: [Vector]) -> Text { points.map(coordinates).join(" ") }

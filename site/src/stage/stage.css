@@ -1,0 +1,1 @@
+.stage { width: 100%; height: 100%; overflow: visible }
