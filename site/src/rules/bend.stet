@@ -15,3 +15,11 @@ pub data Bend { dip: Dip, curl: Curl }
 
 pub fn Bend.degrees(self) -> F64 { F64(@dip) / 10.0 }
 pub fn Bend.effort(self) -> F64 { F64(@curl) / F64(most_curl) }
+
+// Each setting stops at its limit.
+pub fn Bend.moved(self, dip: F64 = 0.0, curl: F64 = 0.0) -> Bend {
+  Bend {
+    dip: (F64(@dip) + dip).round().to_int_clamped(least_dip, most_dip),
+    curl: (F64(@curl) + curl).round().to_int_clamped(0, most_curl),
+  }
+}

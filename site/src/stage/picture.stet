@@ -12,3 +12,12 @@ pub const depth = Vector { x: 0.16, y: -0.52 }
 
 pub fn coordinates(point: Vector) -> Text { "{point.x.to_fixed(2)},{point.y.to_fixed(2)}" }
 pub fn polyline(points: [Vector]) -> Text { points.map(coordinates).join(" ") }
+
+// The picture is scaled to fit its element, and centered in it.
+pub fn point_under(event: PointerEvent) -> Vector {
+  scale = max(width / event.width, height / event.height)
+  Vector {
+    x: left + width / 2.0 + (event.x - event.width / 2.0) * scale,
+    y: top + height / 2.0 + (event.y - event.height / 2.0) * scale,
+  }
+}

@@ -1,7 +1,39 @@
 // The picture that the player plays on.
+import ../rules/lever
+import ../rules/vector { Vector }
 import ../studio
 import ./picture
 import ./steel
+
+// A press this close to the knob takes hold of it without moving it, so the note doesn't jump.
+const grab_distance = 30.0
+
+// The pointer that's holding the knob, and where the knob is from there.
+data Grip { pointer: Int, offset: Vector }
+
+var grip: Grip? = none
+
+fn grab(event: PointerEvent) {
+  if event.button != 0 or @grip is not none { return }
+  offset = lever.knob_of(studio.blade.points) - picture.point_under(event)
+  if offset.length() <= grab_distance {
+    @grip = Grip { pointer: event.id, offset }
+  } else {
+    @grip = Grip { pointer: event.id, offset: Vector {} }
+    drag(event)
+  }
+}
+
+fn drag(event: PointerEvent) {
+  if @grip is some(grip) and grip.pointer == event.id {
+    goal = picture.point_under(event) + grip.offset
+    studio.bend_to(lever.reach(studio.blade.saw, studio.aim, goal))
+  }
+}
+
+fn let_go(event: PointerEvent) {
+  if @grip?.pointer == event.id { @grip = none }
+}
 
 pub view Stage() {
   <svg
@@ -9,6 +41,11 @@ pub view Stage() {
     viewBox="{picture.left} {picture.top} {picture.width} {picture.height}"
     role="img"
     aria-label="The saw"
+    class.held={@grip is not none}
+    on.pointerdown={grab(event)}
+    on.pointermove={drag(event)}
+    on.pointerup={let_go(event)}
+    on.pointercancel={let_go(event)}
   >
     <defs>
       <radialGradient id="glow">
@@ -18,6 +55,7 @@ pub view Stage() {
       </radialGradient>
     </defs>
     <steel.Handsaw blade={studio.blade}/>
+    <steel.Lever blade={studio.blade} is_held={@grip is not none}/>
     if studio.blade.spot is some(spot) { <steel.Spot saw={studio.blade.saw} spot={spot}/> }
   </svg>
 }

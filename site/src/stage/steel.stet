@@ -1,5 +1,6 @@
 // Draws the saw.
 import ../rules/blade { Blade, SweetSpot }
+import ../rules/lever
 import ../rules/saw { Saw }
 import ../rules/shape { heel_degrees, link_count, link_length }
 import ../rules/vector { Vector }
@@ -61,6 +62,17 @@ view Handle(saw: Saw) {
     <circle class="brass" cx="-14" cy="28" r="7"/>
     <circle class="brass" cx="-4" cy="78" r="11"/>
     <circle class="brass" cx="-14" cy="128" r="7"/>
+  </g>
+}
+
+pub view Lever(blade: Blade, is_held: Bool) {
+  live tip = blade.points[link_count]
+  live knob = lever.knob_of(blade.points)
+
+  <g class="lever" class.held={is_held}>
+    <polyline points={polyline([@tip + depth * blade.saw.tip_width, @tip, @knob])}/>
+    <circle class="ring" cx={@knob.x} cy={@knob.y} r="17"/>
+    <circle class="knob" cx={@knob.x} cy={@knob.y} r="6"/>
   </g>
 }
 

@@ -1,0 +1,51 @@
+import test_tabs { BrowserTab, css, open_tab, wait }
+import ../helpers { center_of, text_of }
+
+with test_tabs
+
+fn is_knob_at(tab: BrowserTab, x: F64, y: F64) -> Bool {
+  wait(700ms)
+  (center_of(tab, ".knob") - Vector { x, y }).length() < 3.0
+}
+
+test "the knob follows a drag, and stays where it's let go" {
+  tab = open_tab("/")
+  tab.point_at(css(".stage"), 560.0, 60.0)
+  tab.pointer_down()
+  expect is_knob_at(tab, 560.0, 60.0)
+  tab.point_at(css(".stage"), 480.0, -180.0)
+  expect is_knob_at(tab, 480.0, -180.0)
+  tab.pointer_up()
+  tab.point_at(css(".stage"), 560.0, 60.0)
+  expect is_knob_at(tab, 480.0, -180.0)
+}
+
+test "taking the knob by its rim doesn't change the bend" {
+  tab = open_tab("/")
+  (knob, before) = (center_of(tab, ".knob"), text_of(tab, ".settings span"))
+  tab.point_at(css(".stage"), knob.x + 12.0, knob.y + 12.0)
+  tab.pointer_down()
+  expect text_of(tab, ".settings span") == before
+  tab.point_at(css(".stage"), knob.x + 12.0, knob.y + 62.0)
+  expect is_knob_at(tab, knob.x, knob.y + 50.0)
+}
+
+test "pulling the knob out of reach straightens the S away" {
+  tab = open_tab("/")
+  tab.point_at(css(".stage"), 690.0, 100.0)
+  tab.pointer_down()
+  wait(1s)
+  expect tab.value("Curl") == "0" and text_of(tab, ".note") == "No S"
+}
+
+test "a second finger is ignored, and an interrupted touch lets go" {
+  tab = open_tab("/")
+  tab.finger_down(css(".stage"), 560.0, 60.0)
+  tab.finger_down(css(".stage"), 480.0, -180.0, finger: 2)
+  tab.finger_up(finger: 2)
+  tab.finger_move(css(".stage"), 560.0, 120.0)
+  expect is_knob_at(tab, 560.0, 120.0)
+  tab.cancel_touch()
+  tab.finger_down(css(".stage"), 480.0, -180.0)
+  expect is_knob_at(tab, 480.0, -180.0)
+}
