@@ -23,3 +23,25 @@ pub fn Bend.moved(self, dip: F64 = 0.0, curl: F64 = 0.0) -> Bend {
     curl: (F64(@curl) + curl).round().to_int_clamped(0, most_curl),
   }
 }
+
+pub type Percent = Int where 1 <= it <= 100
+
+// Covers `percent` of the way to `goal`. Every call gains ground and none overshoots, so a glide
+// always ends exactly on its goal.
+pub fn Bend.toward(self, goal: Bend, percent: Percent) -> Bend {
+  claim approaches(@dip, result.dip, goal.dip) and approaches(@curl, result.curl, goal.curl)
+
+  Bend {
+    dip: @dip + stride(goal.dip - @dip, percent),
+    curl: @curl + stride(goal.curl - @curl, percent),
+  }
+}
+
+pub spec fn approaches(from: Int, to: Int, goal: Int) -> Bool {
+  to == goal or from < to < goal or goal < to < from
+}
+
+fn stride(gap: Int, percent: Percent) -> Int {
+  size = (gap.abs() * percent + 99) / 100
+  if gap < 0 { -size } else { size }
+}

@@ -1,0 +1,32 @@
+// The bow, which slides along the blade's smooth edge.
+import ./blade { SweetSpot }
+import ./saw { blade_length }
+import ./tone { swing }
+
+// The bow takes a moment to reach its top speed, so that a tap of a key moves it only a little.
+const top_speed = 320.0
+const acceleration = 2200.0
+
+// Where the steel swings less than this, the hair can't catch it and only scrapes.
+const least_swing = 0.15
+
+pub type Slide = still | toward_heel | toward_tip | after_spot
+
+pub data Bow { place: F64, speed: F64 = 0.0, is_drawn: Bool = false }
+
+pub fn Bow.slide(edit self, slide: Slide, spot: SweetSpot?, seconds: F64) {
+  goal = match slide {
+    :still => @place
+    :toward_heel => 0.0
+    :toward_tip => blade_length
+    :after_spot => spot?.place else @place
+  }
+
+  @speed = if slide == :still { 0.0 } else { min(@speed + acceleration * seconds, top_speed) }
+  @place = goal.clamp(@place - @speed * seconds, @place + @speed * seconds)
+}
+
+// How well the bow drives the note from where it is, from 0 to 1.
+pub fn Bow.bite(self, spot: SweetSpot) -> F64 {
+  max(swing(@place - spot.place, spot.tone.spread) - least_swing, 0.0) / (1.0 - least_swing)
+}

@@ -1,0 +1,129 @@
+// The saw as it's played, from one moment to the next.
+import math { tau }
+import ./bend { Bend, approaches }
+import ./blade { Blade, SweetSpot }
+import ./bow { Bow, Slide }
+import ./reversal { curves_both_ways }
+import ./saw { Saw }
+
+// A note that's fading is over at this level, which a full one reaches in its `ring_seconds`.
+const faintest = 0.01
+
+const glide_seconds = 0.07
+const swell_seconds = 0.2
+const choke_seconds = 0.4
+
+// A spot that rings for less than this leaks too fast to be bowed to full voice.
+pub const clear_ring_seconds = 2.0
+
+// A trembling knee shakes the dip by this many tenths of a degree.
+const tremble_depth = 7.0
+const tremble_hertz = 5.6
+
+// What the player is doing, apart from bending the blade.
+pub data Hands { slide: Slide = :still, is_bowing: Bool = false, is_trembling: Bool = false }
+
+pub data Singing { hertz: F64, level: F64 }
+
+// All that there is to hear. Blows are counted, so that a listener who misses a moment still learns
+// of them.
+pub data Sound { singing: Singing? = none, scrape: F64 = 0.0, strikes: u32 = 0, clanks: u32 = 0 }
+
+// The hand glides to the bend that's aimed at, and the blade follows it, with any tremble added.
+pub type Instrument {
+  pub readonly aim: Bend,
+  hand: Bend,
+  pub readonly blade: Blade,
+  pub readonly bow: Bow,
+  pub readonly level: F64 = 0.0,
+  pub readonly seconds_alive: F64 = 0.0,
+  pub readonly strikes: u32 = 0,
+  pub readonly clanks: u32 = 0,
+  seconds_trembling: F64 = 0.0,
+}
+  // Nothing rings in a blade that has no sweet spot.
+  claim @blade.spot is not none or @level == 0.0
+
+pub fn Instrument.new(saw: Saw, bend: Bend) -> Instrument {
+  blade = Blade(saw, bend)
+  Instrument { aim: bend, hand: bend, bow: Bow { place: blade.spot?.place else 0.0 }, blade }
+}
+
+pub fn Instrument.sound(self) -> Sound {
+  claim if not curves_both_ways(@blade.points) { result.singing is none and result.scrape == 0.0 }
+  claim result.strikes == @strikes and result.clanks == @clanks
+
+  blows = Sound { strikes: @strikes, clanks: @clanks }
+  spot = @blade.spot else return blows
+  Sound {
+    ..blows,
+    singing: Singing { hertz: spot.tone.hertz, level: @level },
+    scrape: if @bow.is_drawn { 1.0 - @bow.bite(spot) } else { 0.0 },
+  }
+}
+
+pub fn Instrument.aim_at(edit self, bend: Bend) { @aim = bend }
+
+// The mallet always finds the sweet spot, if there is one.
+pub fn Instrument.strike(edit self) {
+  claim if curves_both_ways(@blade.points) {
+    @level == 1.0 and @clanks == old @clanks
+  } else {
+    @clanks != old @clanks and @strikes == old @strikes
+  }
+
+  if @blade.spot is none { return @clank() }
+  @level = 1.0
+  @seconds_alive = 0.0
+  @strikes = @strikes +% 1
+}
+
+fn Instrument.clank(edit self) { @clanks = @clanks +% 1 }
+
+pub fn Instrument.advance(edit self, hands: Hands, seconds: F64) {
+  // The blade closes in on exactly the bend that's aimed at, and a tremble leaves no trace.
+  claim @aim == old @aim and @blade.saw == old @blade.saw
+  claim approaches(old @hand.dip, @hand.dip, @aim.dip)
+  claim approaches(old @hand.curl, @hand.curl, @aim.curl)
+  claim hands.is_trembling or @blade.bend == @hand
+
+  @hand = @hand.toward(@aim, (100.0 * easing(seconds, glide_seconds)).to_int_clamped(1, 100))
+  @seconds_trembling = if hands.is_trembling { @seconds_trembling + seconds } else { 0.0 }
+  shake = tremble_depth * (tau * tremble_hertz * @seconds_trembling).sin()
+  @flex(if hands.is_trembling { @hand.moved(dip: shake) } else { @hand })
+
+  if hands.is_bowing and not @bow.is_drawn and @blade.spot is none { @clank() }
+  @bow.is_drawn = hands.is_bowing
+  @bow.slide(hands.slide, @blade.spot, seconds)
+
+  if @blade.spot is some(spot) { @level = level_after(@level, spot, @bow, seconds) }
+  @seconds_alive = if @level > 0.0 { @seconds_alive + seconds } else { 0.0 }
+}
+
+// A note that's ringing carries over to the new shape, or ends in a clank if the S is lost.
+fn Instrument.flex(edit self, bend: Bend) {
+  if bend == @blade.bend { return }
+  blade = Blade(@blade.saw, bend)
+  if blade.spot is none and @level != 0.0 {
+    @level = 0.0
+    @clank()
+  }
+
+  @blade = blade
+}
+
+// The bow feeds the note at the sweet spot, and chokes it anywhere else.
+fn level_after(level: F64, spot: SweetSpot, bow: Bow, seconds: F64) -> F64 {
+  next = if bow.is_drawn {
+    goal = bow.bite(spot) * min(spot.tone.ring_seconds / clear_ring_seconds, 1.0)
+    level
+      + (goal - level) * easing(seconds, if goal > level { swell_seconds } else { choke_seconds })
+  } else {
+    level * faintest.pow(seconds / spot.tone.ring_seconds)
+  }
+
+  if next < min(level, faintest) { 0.0 } else { next }
+}
+
+// The share of a gap that's closed in `seconds`, by something that takes `lag` to close most of it.
+fn easing(seconds: F64, lag: F64) -> F64 { 1.0 - (-seconds / lag).exp() }
