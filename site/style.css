@@ -49,3 +49,4 @@ aside {
 }
 
 aside h2 { font-size: 1.1rem; font-style: italic; font-weight: 400; letter-spacing: 0 }
+aside button[aria-pressed="true"] { border-color: var(--spirit); background: #14303a; color: var(--spirit) }

@@ -26,3 +26,16 @@ pub fn points_of(tab: BrowserTab, polyline: Str) -> List<Vector> {
     Vector { x: number(x), y: number(y else "") }
   })
 }
+
+pub fn hold(tab: BrowserTab, key: Str, time: Duration) {
+  tab.key_down(key)
+  wait(time)
+  tab.key_up(key)
+}
+
+pub fn is_sounding(tab: BrowserTab) -> Bool { tab.count(css(".alive")) == 1 }
+
+pub fn is_bowing(tab: BrowserTab) -> Bool {
+  wait(100ms)
+  tab.count(css(".bow.drawn")) == 1
+}

@@ -1,8 +1,28 @@
-// The state of the saw that's being played.
+// The saw that's being played, and the loop that moves it on.
+import ./held
 import ./rules/bend { Bend }
-import ./rules/blade { Blade }
+import ./rules/instrument { Instrument }
 
-pub var aim = Bend { dip: 200, curl: 700 }
-pub live blade = Blade(:carpenter, @aim)
+// A hidden tab gets no frames, so a longer gap than this counts as this.
+const longest_frame_ms = 100.0
 
-pub fn bend_to(bend: Bend) { @aim = bend }
+var instrument = Instrument(:carpenter, Bend { dip: 200, curl: 700 })
+
+pub live aim = @instrument.aim
+pub live blade = @instrument.blade
+pub live bow = @instrument.bow
+pub live level = @instrument.level
+pub live seconds_alive = @instrument.seconds_alive
+pub live sound = @instrument.sound()
+
+pub fn bend_to(bend: Bend) { @instrument.aim_at(bend) }
+pub fn strike() { @instrument.strike() }
+
+task play {
+  var last_frame = await Window.next_frame()
+  loop {
+    now = await Window.next_frame()
+    @instrument.advance(held.hands, min(now - last_frame, longest_frame_ms) / 1000.0)
+    last_frame = now
+  }
+}

@@ -2,6 +2,7 @@
 p { display: flex; align-items: baseline; gap: 0.75rem }
 .note { color: var(--spirit); font: 400 4rem / 1.1 var(--font-heading) }
 .note.dull, .cents, dt { color: var(--mist) }
-dl { display: grid; grid-template-columns: repeat(3, 5.5rem); gap: 0; margin-top: 0.25rem }
+dl { display: grid; grid-template-columns: repeat(4, 5.25rem); gap: 0; margin-top: 0.25rem }
 dt { font-size: 0.75rem }
 dd { margin: 0 }
+.alive dd { color: var(--spirit) }

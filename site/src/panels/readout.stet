@@ -13,6 +13,11 @@ pub view Readout() {
         <div><dt>"Pitch"</dt><dd>"{spot.tone.hertz.to_fixed(1)} Hz"</dd></div>
         <div><dt>"Rings for"</dt><dd>"{spot.tone.ring_seconds.to_fixed(1)} s"</dd></div>
         <div><dt>"From heel"</dt><dd>"{(spot.place / 10.0).to_fixed(1)} cm"</dd></div>
+        if studio.level > 0.0 {
+          <div class="alive">
+            <dt>"Alive for"</dt><dd>"{studio.seconds_alive.to_fixed(1)} s"</dd>
+          </div>
+        }
       </dl>
     } else {
       <p><strong class="note dull">"No S"</strong><span class="cents">"only a clank"</span></p>

@@ -1,4 +1,5 @@
 // Shows the bend's two settings, and lets them be changed without a pointer.
+import ../held
 import ../rules/bend { Bend, least_dip, most_curl, most_dip }
 import ../studio
 
@@ -27,6 +28,11 @@ pub view Settings() {
       on.input={studio.bend_to(Bend { ..studio.aim, curl: value })}
     />
     <span>{curl_text(studio.aim)}</span>
+    <div class="row">
+      <button class="small" aria-pressed={held.is_bow_guided} on.click={held.toggle_guide()}>
+        "Guide my bow"
+      </button>
+    </div>
   </section>
 }
 

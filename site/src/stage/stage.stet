@@ -2,6 +2,7 @@
 import ../rules/lever
 import ../rules/vector { Vector }
 import ../studio
+import ./bow_stick { BowStick }
 import ./picture
 import ./steel
 
@@ -57,5 +58,6 @@ pub view Stage() {
     <steel.Handsaw blade={studio.blade}/>
     <steel.Lever blade={studio.blade} is_held={@grip is not none}/>
     if studio.blade.spot is some(spot) { <steel.Spot saw={studio.blade.saw} spot={spot}/> }
+    <BowStick blade={studio.blade} bow={studio.bow}/>
   </svg>
 }

@@ -1,0 +1,38 @@
+// What each key does.
+import widgets/shortcuts { Command }
+import ./held { Control }
+import ./studio
+
+type Action = strike
+
+const commands = [Command { id: Action.strike, label: "Strike the blade", keys: "s" }]
+
+var listener = shortcuts.Listener()
+
+table control_for(key: Str) -> Control? {
+  "arrowleft" or "a"  => :toward_heel
+  "arrowright" or "d" => :toward_tip
+  " "                 => :bow
+  "w"                 => :tremble
+  else                => none
+}
+
+pub fn press(event: KeyEvent) {
+  if event.ctrl or event.meta or event.alt { return }
+  if control_for(event.key.lower_ascii()) is some(control) {
+    event.prevent_default()
+    held.hold(:key(event.code), control)
+  } else if not event.repeat and @listener.press(event, commands) is some(action) {
+    match action {
+      :strike => studio.strike()
+    }
+  }
+}
+
+pub fn release(event: KeyEvent) {
+  // Space is always the bow, so it mustn't also click whichever button has the focus.
+  if event.key == " " { event.prevent_default() }
+
+  // A Mac doesn't report the keys that were let go while ⌘ was down.
+  if event.key == "Meta" { held.release_all() } else { held.release(:key(event.code)) }
+}

@@ -1,0 +1,27 @@
+.controls { z-index: 1; display: grid; gap: 0.6rem; padding: 0 1rem 1rem }
+.advice { font: italic 1.15rem / 1.3 var(--font-heading); text-align: center }
+
+.keys {
+  display: grid;
+  grid-template-columns: 1fr 1fr 2fr 1fr 1fr;
+  gap: 0.4rem;
+  width: min(100%, 36rem);
+  margin-inline: auto;
+}
+
+button {
+  flex-direction: column;
+  gap: 0;
+  height: 3.25rem;
+  padding: 0;
+  border: 1px solid var(--line);
+  border-bottom-width: 3px;
+  background: var(--panel);
+  color: var(--mist);
+  font-size: 0.8rem;
+  touch-action: none;
+}
+
+kbd { padding: 0; border: 0; background: none; box-shadow: none; color: var(--moon); font: 600 0.95rem var(--font-sans) }
+.main-key { border-color: var(--spirit) }
+button[aria-pressed="true"], button:active { border-bottom-width: 1px; background: #1f5a56; color: var(--moon) }

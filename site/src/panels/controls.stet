@@ -1,0 +1,59 @@
+// The row of keys under the saw, which can also be pressed with a pointer or a finger.
+import ../held { Control }
+import ../studio
+
+pub view Controls() {
+  <footer class="controls">
+    <p role="status" class="advice">{advice()}</p>
+    <div class="keys">
+      <HeldButton control={:toward_heel} cap="A ←" label="To heel"/>
+      <HeldButton control={:toward_tip} cap="→ D" label="To tip"/>
+      <HeldButton control={:bow} cap="Space" label="Hold to bow"/>
+      <button aria-label="Strike" on.click={studio.strike()}><kbd>"S"</kbd>"Strike"</button>
+      <HeldButton control={:tremble} cap="W" label="Tremble"/>
+    </div>
+  </footer>
+}
+
+view HeldButton(control: Control, cap: Str, label: Str) {
+  // With a handler for moves, the button hears the pointer come up even after it has slid off.
+  <button
+    class.main-key={control == :bow}
+    aria-label={label}
+    aria-pressed={held.is_held(control)}
+    on.pointerdown={if event.button == 0 { held.hold(:pointer(event.id), control) }}
+    on.pointermove={}
+    on.pointerup={held.release(:pointer(event.id))}
+    on.pointercancel={held.release(:pointer(event.id))}
+    on.contextmenu.prevent={}
+    on.keydown.enter={held.hold(:key(event.code), control)}
+  >
+    <kbd>{cap}</kbd>{label}
+  </button>
+}
+
+fn advice() -> Str {
+  spot = studio.blade.spot else return advice_without_spot()
+  if studio.bow.is_drawn and studio.sound.scrape > 0.5 {
+    return if spot.place > studio.bow.place {
+      "Scraping! Slide the bow toward the tip."
+    } else {
+      "Scraping! Slide the bow toward the heel."
+    }
+  }
+
+  if studio.bow.is_drawn {
+    return "It sings. Drag the ring, and chase the spot with the bow."
+  }
+
+  if studio.level > 0.0 { return "It's still ringing. Drag the ring to bend the note." }
+  "Bow the glowing spot, and drag the amber ring to bend the note."
+}
+
+fn advice_without_spot() -> Str {
+  if studio.blade.bend.dip > 0 {
+    "The curve never reverses. Draw the ring toward the handle."
+  } else {
+    "The curve never reverses. Draw the ring down and toward the handle."
+  }
+}
