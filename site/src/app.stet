@@ -2,10 +2,22 @@ import ./keys
 import ./panels/controls { Controls }
 import ./panels/readout { Readout }
 import ./panels/settings { Settings }
+import ./speaker
 import ./stage/stage { Stage }
 
+with speaker.Audio = speaker.WebAudio {}
+
 view Page() {
-  <main class="dark" on.keydown={keys.press(event)} on.keyup={keys.release(event)}>
+  <main
+    class="dark"
+    on.keydown={
+      speaker.wake()
+      keys.press(event)
+    }
+    on.keyup={keys.release(event)}
+    on.pointerdown={speaker.wake()}
+    on.pointerup={speaker.wake()}
+  >
     <div class="scene">
       <header>
         <h1>"The Singing Saw"</h1>

@@ -1,8 +1,9 @@
 import test_tabs { css, open_tab }
 import ./helpers { center_of, points_of, set_bend, text_of }
 import ./rules/vector { Vector }
+import ./speaker { Audio }
 
-with test_tabs
+with test_tabs, Audio = helpers.NoAudio {}
 
 // The link at which the line is steepest, unless that's at one of its ends. It finds the reversal
 // by another route than the page's.
@@ -36,7 +37,7 @@ test "a blade that's drawn with no reversal has no sweet spot and no note" {
 test "the readout gives the note and the settings" {
   tab = open_tab("/")
   set_bend(tab, 305, 450)
-  expect text_of(tab, ".settings span") == "30.5° | 45.0%"
+  expect text_of(tab, ".figure") == "30.5° | 45.0%"
   expect text_of(tab, ".note, .cents") == "A♯5 | 16 cents sharp"
   expect text_of(tab, ".readout dd") == "941.1 Hz | 12.4 s | 41.0 cm"
 }

@@ -1,6 +1,13 @@
 // Ways for the page tests to read the page back.
 import test_tabs { BrowserTab, css, wait }
 import ./rules/vector { Vector }
+import ./speaker { Audio }
+
+pub data NoAudio {}
+
+pub NoAudio is Audio {
+  fn is_supported(self) -> Bool { false }
+}
 
 pub fn set_bend(tab: BrowserTab, dip: Int, curl: Int) {
   tab.type("Dip", "{dip}")

@@ -1,7 +1,8 @@
 import test_tabs { BrowserTab, css, open_tab, wait }
 import ../helpers { center_of, hold, is_bowing, is_sounding, points_of, set_bend, text_of }
+import ../speaker { Audio }
 
-with test_tabs
+with test_tabs, Audio = helpers.NoAudio {}
 
 fn gap_to_spot(tab: BrowserTab) -> F64 {
   (center_of(tab, ".contact") - center_of(tab, ".spot .mark")).length()
@@ -89,4 +90,11 @@ test "W shakes the pitch, and leaves it as it was" {
   tab.key_up("w")
   wait(50ms)
   expect text_of(tab, ".readout dd") == steady
+}
+
+test "a browser that can't make sound says so, once it's played" {
+  tab = open_tab("/")
+  expect tab.count(css(".alert")) == 0
+  tab.press("s")
+  expect tab.has_text(css(".alert"), "The sound couldn't start.")
 }

@@ -1,11 +1,12 @@
-// Shows the bend's two settings, and lets them be changed without a pointer.
+// The settings. The first two are the bend, which can be set here without a pointer.
 import ../held
 import ../rules/bend { Bend, least_dip, most_curl, most_dip }
+import ../speaker
 import ../studio
 
 pub view Settings() {
   <section class="settings">
-    <h2>"Bend"</h2>
+    <h2>"Settings"</h2>
     <label for="dip">"Dip"</label>
     <input
       id="dip"
@@ -16,7 +17,7 @@ pub view Settings() {
       aria-valuetext={dip_text(studio.aim)}
       on.input={studio.bend_to(Bend { ..studio.aim, dip: value })}
     />
-    <span>{dip_text(studio.aim)}</span>
+    <span class="figure">{dip_text(studio.aim)}</span>
     <label for="curl">"Curl"</label>
     <input
       id="curl"
@@ -27,7 +28,17 @@ pub view Settings() {
       aria-valuetext={curl_text(studio.aim)}
       on.input={studio.bend_to(Bend { ..studio.aim, curl: value })}
     />
-    <span>{curl_text(studio.aim)}</span>
+    <span class="figure">{curl_text(studio.aim)}</span>
+    <label for="volume">"Volume"</label>
+    <input
+      id="volume"
+      type="range"
+      min="0"
+      max="100"
+      value={speaker.volume}
+      on.input={speaker.set_volume(value)}
+    />
+    <span>"{speaker.volume}%"</span>
     <div class="row">
       <button class="small" aria-pressed={held.is_bow_guided} on.click={held.toggle_guide()}>
         "Guide my bow"

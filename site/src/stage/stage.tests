@@ -1,7 +1,8 @@
 import test_tabs { BrowserTab, css, open_tab, wait }
 import ../helpers { center_of, text_of }
+import ../speaker { Audio }
 
-with test_tabs
+with test_tabs, Audio = helpers.NoAudio {}
 
 fn is_knob_at(tab: BrowserTab, x: F64, y: F64) -> Bool {
   wait(700ms)
@@ -22,10 +23,10 @@ test "the knob follows a drag, and stays where it's let go" {
 
 test "taking the knob by its rim doesn't change the bend" {
   tab = open_tab("/")
-  (knob, before) = (center_of(tab, ".knob"), text_of(tab, ".settings span"))
+  (knob, before) = (center_of(tab, ".knob"), text_of(tab, ".figure"))
   tab.point_at(css(".stage"), knob.x + 12.0, knob.y + 12.0)
   tab.pointer_down()
-  expect text_of(tab, ".settings span") == before
+  expect text_of(tab, ".figure") == before
   tab.point_at(css(".stage"), knob.x + 12.0, knob.y + 62.0)
   expect is_knob_at(tab, knob.x, knob.y + 50.0)
 }

@@ -1,0 +1,62 @@
+// Keeps a Voice on the browser's audio thread, and tells it what the saw is doing.
+import browser
+import sound
+import ./studio
+import ./synth/voice { Voice }
+
+// This is a port so that the page tests, which can't hear, can play with no sound.
+pub port Audio {
+  is_supported() -> Bool
+}
+
+pub data WebAudio {}
+
+pub WebAudio is Audio {
+  fn is_supported(self) -> Bool { window.supports("AudioContext") }
+}
+
+pub type Volume = Int where 0 <= it <= 100
+
+var context: AudioContext? = none
+pub var volume: Volume = 80
+pub var has_failed = false
+
+pub fn set_volume(percent: Volume) { @volume = percent }
+
+// A browser allows sound only after a click, a tap or a key, so each of those calls this.
+pub action wake() {
+  restart if running
+
+  if not Audio.is_supported() {
+    @has_failed = true
+  } else if @context is some(context) {
+    if context.state != :running {
+      await context.resume() catch _ { @has_failed = true }
+    }
+  } else {
+    @context = AudioContext()
+  }
+}
+
+task speak {
+  run while @context is not none
+
+  audio = @context else return
+  sample_rate = F64(audio.sample_rate)
+  var (node, voice) = await sound.keep(
+    audio,
+    () => Voice(sample_rate),
+    Voice.fill,
+    channels: 2,
+  ) else {
+    @has_failed = true
+    return
+  }
+
+  node.connect(audio.destination)
+  loop {
+    (latest, gain) = (studio.sound, (F64(@volume) / 100.0).powi(2))
+    await voice.run((edit it) => it.tell(latest, gain))
+    _ = await Window.next_frame()
+  }
+}
