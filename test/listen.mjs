@@ -74,14 +74,14 @@ async function play(send, url) {
   await send("Page.enable");
   await send("Page.addScriptToEvaluateOnNewDocument", { source: `(${addMeter})()` });
   await send("Page.navigate", { url });
-  await expectSoon("document.body.innerText.includes('741.6 Hz')");
+  await expectSoon("document.body.innerText.includes('742.2 Hz')");
   await key("keyDown", " ", "Space");
-  await expectSoon("hears(738, 745)");
+  await expectSoon("hears(739, 746)");
   await key("keyUp", " ", "Space");
 
   await strike();
   await run("slide('dip', 305); slide('curl', 450)");
-  await expectSoon("document.body.innerText.includes('941.1 Hz') && hears(938, 944)");
+  await expectSoon("document.body.innerText.includes('943.5 Hz') && hears(940, 947)");
 
   await run("slide('curl', 0)");
   await key("keyDown", " ", "Space");

@@ -38,6 +38,6 @@ test "the readout gives the note and the settings" {
   tab = open_tab("/")
   set_bend(tab, 305, 450)
   expect text_of(tab, ".figure") == "30.5° | 45.0%"
-  expect text_of(tab, ".note, .cents") == "A♯5 | 16 cents sharp"
-  expect text_of(tab, ".readout dd") == "941.1 Hz | 12.4 s | 41.0 cm"
+  expect text_of(tab, ".note, .cents") == "A♯5 | 21 cents sharp"
+  expect text_of(tab, ".readout dd") == "943.5 Hz | 12.4 s | 41.0 cm"
 }

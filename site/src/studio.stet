@@ -10,6 +10,7 @@ var instrument = Instrument(:carpenter, Bend { dip: 200, curl: 700 })
 
 pub live aim = @instrument.aim
 pub live blade = @instrument.blade
+pub live saw = @blade.saw
 pub live bow = @instrument.bow
 pub live level = @instrument.level
 pub live seconds_alive = @instrument.seconds_alive

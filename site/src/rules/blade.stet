@@ -35,8 +35,8 @@ pub fn Blade.new(saw: Saw, bend: Bend) -> Blade {
 
 fn sweet_spot(saw: Saw, points: [Vector], found: Reversal) -> SweetSpot {
   place = (F64(found.link) + found.share) * link_length
-  change = curvature_at(points, found.after) - curvature_at(points, found.before)
-  tightness = change.abs() / (F64(found.after - found.before) * link_length)
+  change = moment_at(saw, points, found.after) - moment_at(saw, points, found.before)
+  tightness = change.abs() / (F64(found.after - found.before) * link_length) / saw.width_at(place)
   SweetSpot {
     reversal: found,
     point: found.point_on(points),
@@ -45,8 +45,10 @@ fn sweet_spot(saw: Saw, points: [Vector], found: Reversal) -> SweetSpot {
   }
 }
 
-fn curvature_at(points: [Vector], joint: Int) -> F64 {
-  reversal.turn_at(points, joint) / link_length.powi(3)
+// This is the curvature times the width. Unlike the curvature, it changes at nearly the same rate
+// along each link, so the pitch doesn't jump as the spot passes a joint.
+fn moment_at(saw: Saw, points: [Vector], joint: Int) -> F64 {
+  reversal.turn_at(points, joint) / link_length.powi(3) * saw.width_at(F64(joint) * link_length)
 }
 
 pub fn Blade.pitch(self) -> F64? { @spot.map(spot => spot.tone.pitch()) }

@@ -3,6 +3,7 @@ import ../rules/lever
 import ../rules/vector { Vector }
 import ../studio
 import ./bow_stick { BowStick }
+import ./fret_lines { FretLines }
 import ./picture
 import ./steel
 
@@ -28,7 +29,7 @@ fn grab(event: PointerEvent) {
 fn drag(event: PointerEvent) {
   if @grip is some(grip) and grip.pointer == event.id {
     goal = picture.point_under(event) + grip.offset
-    studio.bend_to(lever.reach(studio.blade.saw, studio.aim, goal))
+    studio.bend_to(lever.reach(studio.saw, studio.aim, goal))
   }
 }
 
@@ -55,9 +56,10 @@ pub view Stage() {
         <stop offset="1" stop-color="#8ff5d8" stop-opacity="0"/>
       </radialGradient>
     </defs>
+    <FretLines saw={studio.saw} nearest={studio.blade.spot?.tone.note()}/>
     <steel.Handsaw blade={studio.blade}/>
     <steel.Lever blade={studio.blade} is_held={@grip is not none}/>
-    if studio.blade.spot is some(spot) { <steel.Spot saw={studio.blade.saw} spot={spot}/> }
+    if studio.blade.spot is some(spot) { <steel.Spot saw={studio.saw} spot={spot}/> }
     <BowStick blade={studio.blade} bow={studio.bow}/>
   </svg>
 }

@@ -1,5 +1,5 @@
 import test_tabs { BrowserTab, css, open_tab, wait }
-import ../helpers { center_of, text_of }
+import ../helpers { center_of, points_of, text_of }
 import ../speaker { Audio }
 
 with test_tabs, Audio = helpers.NoAudio {}
@@ -49,4 +49,17 @@ test "a second finger is ignored, and an interrupted touch lets go" {
   tab.cancel_touch()
   tab.finger_down(css(".stage"), 480.0, -180.0)
   expect is_knob_at(tab, 480.0, -180.0)
+}
+
+test "putting the knob on a drawn fret sounds that fret's note, and lights it" {
+  tab = open_tab("/")
+  for name in ["C5", "G5", "C6"] {
+    point = points_of(tab, ".fret[data-note={name}]")[4]
+    tab.point_at(css(".stage"), point.x, point.y)
+    tab.pointer_down()
+    tab.pointer_up()
+    wait(700ms)
+    expect text_of(tab, ".note") == name and text_of(tab, ".fret-name.nearest") == name
+    expect tab.attribute(css(".fret.nearest"), "data-note") == name
+  }
 }
