@@ -1,6 +1,7 @@
 import ./keys
 import ./panels/controls { Controls }
 import ./panels/readout { Readout }
+import ./panels/saws { Saws }
 import ./panels/settings { Settings }
 import ./speaker
 import ./stage/stage { Stage }
@@ -27,6 +28,7 @@ view Page() {
       <Controls/>
     </div>
     <aside>
+      <Saws/>
       <Settings/>
     </aside>
   </main>

@@ -46,3 +46,5 @@ pub fn is_bowing(tab: BrowserTab) -> Bool {
   wait(100ms)
   tab.count(css(".bow.drawn")) == 1
 }
+
+pub fn choose_saw(tab: BrowserTab, title: Str) { tab.click(css(".saws button", showing: title)) }

@@ -64,6 +64,14 @@ pub fn Instrument.sound(self) -> Sound {
 
 pub fn Instrument.aim_at(edit self, bend: Bend) { @aim = bend }
 
+// The hands stay as they are, but the old saw takes its note with it.
+pub fn Instrument.take_up(edit self, saw: Saw) {
+  if saw == @blade.saw { return }
+  @level = 0.0
+  @seconds_alive = 0.0
+  @blade = Blade(saw, @blade.bend)
+}
+
 // The mallet always finds the sweet spot, if there is one.
 pub fn Instrument.strike(edit self) {
   claim if curves_both_ways(@blade.points) {
