@@ -49,6 +49,7 @@ aside {
 }
 
 aside h2 { font-size: 1.1rem; font-style: italic; font-weight: 400; letter-spacing: 0 }
+aside h2 small { margin-left: 0.4rem; color: var(--mist); font: 0.75rem var(--font-sans) }
 aside button { border: 1px solid var(--line); background: #151c38; color: var(--moon) }
 aside button:hover { background: #1d2649 }
 aside button[aria-pressed="true"] { border-color: var(--spirit); background: #14303a; color: var(--spirit) }

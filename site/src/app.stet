@@ -1,5 +1,7 @@
+import widgets/toasts
 import ./keys
 import ./panels/controls { Controls }
+import ./panels/pads { Pads }
 import ./panels/readout { Readout }
 import ./panels/saws { Saws }
 import ./panels/settings { Settings }
@@ -29,7 +31,9 @@ view Page() {
     </div>
     <aside>
       <Saws/>
+      <Pads/>
       <Settings/>
     </aside>
+    <toasts.ToastList/>
   </main>
 }

@@ -1,11 +1,21 @@
 // What each key does.
 import widgets/shortcuts { Command }
 import ./held { Control }
+import ./rules/shelf { Pad, pad_count }
+import ./saved
 import ./studio
 
-type Action = strike
+type Action = strike | pad(Pad)
 
-const commands = [Command { id: Action.strike, label: "Strike the blade", keys: "s" }]
+const playing: List<Command<Action>> = [
+  Command { id: :strike, label: "Strike the blade", keys: "s" },
+]
+
+const commands = playing + List.filled_by(pad_count, i => pad_command(i + 1))
+
+fn pad_command(pad: Pad) -> Command<Action> {
+  Command { id: :pad(pad), label: "Pad {pad}", keys: "{pad}" }
+}
 
 var listener = shortcuts.Listener()
 
@@ -25,6 +35,7 @@ pub fn press(event: KeyEvent) {
   } else if not event.repeat and @listener.press(event, commands) is some(action) {
     match action {
       :strike => studio.strike()
+      :pad(pad) => saved.press(pad)
     }
   }
 }

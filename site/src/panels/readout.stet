@@ -26,7 +26,7 @@ pub view Readout() {
 }
 
 fn tuning(cents: Int) -> Text {
-  if cents.abs() <= 5 { return "in tune" }
+  if notes.is_in_tune(cents) { return "in tune" }
   "{cents.abs()} cents {if cents > 0 { "sharp" } else { "flat" }}"
 }
 

@@ -10,6 +10,8 @@ pub fn nearest(pitch: F64) -> Int { pitch.round().to_int_clamped(0, 127) }
 // How far a pitch is above its nearest note, in hundredths of a semitone.
 pub fn cents_off(pitch: F64) -> Int { (100.0 * (pitch - pitch.round())).round().to_int_clamped() }
 
+pub fn is_in_tune(cents: Int) -> Bool { cents.abs() <= 5 }
+
 pub fn letter(note: Int) -> Text { letters[note.floor_mod(12)] }
 pub fn name(note: Int) -> Text { "{letter(note)}{note.floor_div(12) - 1}" }
 pub fn is_sharp(note: Int) -> Bool { letter(note).ends_with("♯") }

@@ -1,0 +1,48 @@
+// The pads that hold this saw's saved bends.
+import ../rules/bend { Bend }
+import ../rules/blade { Blade }
+import ../rules/notes
+import ../rules/shelf { Pad, pad_count }
+import ../saved
+import ../studio
+
+pub view Pads() {
+  <section class="pads" tabindex="-1">
+    <h2>"Saved bends " <small>"keys 1 to {pad_count}, for this saw"</small></h2>
+    for pad in 1..=pad_count {
+      <PadButtons pad={pad} bend={saved.shelf.get(studio.saw, pad)}/>
+    }
+  </section>
+}
+
+view PadButtons(pad: Pad, bend: Bend?) {
+  live note = bend.map(it => note_text(Blade(studio.saw, it).pitch()))
+
+  <div>
+    <button
+      class="pad"
+      class.vacant={bend is none}
+      aria-label={if @note is some(note) { "Pad {pad}: {note}" } else { "Save to pad {pad}" }}
+      aria-pressed={bend.map(it => it == studio.aim)}
+      on.click={saved.press(pad)}
+    >
+      <small>"{pad}"</small>
+      <span>{@note else "Save"}</span>
+    </button>
+    if bend is not none {
+      <button class="clear" aria-label="Clear pad {pad}" on.click={saved.clear(pad)}>"×"</button>
+    }
+  </div>
+}
+
+fn note_text(pitch: F64?) -> Text {
+  exact = pitch else return "Clank"
+  (name, cents) = (notes.name(notes.nearest(exact)), notes.cents_off(exact))
+  if notes.is_in_tune(cents) {
+    name
+  } else {
+    "{name} {if cents > 0 { "+" } else { "−" }}{cents.abs()}"
+  }
+}
+
+expect note_text(68.8) == "A4 −20"

@@ -1,0 +1,90 @@
+import test_tabs { BrowserTab, css, open_blank_tab, open_tab, wait }
+import ../helpers { attribute_of, choose_saw, is_sounding, set_bend, text_of }
+import ../speaker { Audio }
+
+with test_tabs, Audio = helpers.NoAudio {}
+
+fn settings_note_and_shape(tab: BrowserTab) -> Text {
+  wait(700ms)
+  text_of(tab, ".figure, .readout") + attribute_of(tab, ".edge", "points")
+}
+
+fn first_pads(tab: BrowserTab) -> Text { tab.texts(css(".pad span"))[..3].join(", ") }
+
+test "a saved bend comes back exactly, after other bends, another saw and a reload" {
+  tab = open_tab("/")
+  set_bend(tab, 305, 450)
+  before = settings_note_and_shape(tab)
+  tab.click("Save to pad 2")
+  expect first_pads(tab) == "Save, A♯5 +21, Save"
+
+  choose_saw(tab, "Timber")
+  expect first_pads(tab) == "Save, Save, Save"
+  set_bend(tab, 100, 0)
+  tab.press("2")
+  expect first_pads(tab) == "Save, Clank, Save"
+
+  choose_saw(tab, "Carpenter")
+  tab.press("2")
+  expect settings_note_and_shape(tab) == before
+  tab.reload()
+  expect settings_note_and_shape(tab) != before
+  tab.click("Pad 2: A♯5 +21")
+  expect settings_note_and_shape(tab) == before
+}
+
+test "saving in the middle of a glide or a tremble keeps the settings that are shown" {
+  tab = open_tab("/")
+  tab.key_down("w")
+  tab.type("Dip", "400")
+  wait(50ms)
+  tab.press("8")
+  set_bend(tab, 0, 500)
+  tab.press("8")
+  expect text_of(tab, ".figure") == "40.0° | 70.0%"
+}
+
+test "a ringing note slides to a saved bend" {
+  tab = open_tab("/")
+  tab.press("1")
+  set_bend(tab, 305, 450)
+  tab.press("s")
+  tab.press("1")
+  wait(1s)
+  expect is_sounding(tab) and text_of(tab, ".note") == "F♯5"
+}
+
+test "Undo puts a cleared bend back on its own saw" {
+  tab = open_tab("/")
+  tab.press("1")
+  tab.click("Clear pad 1")
+  expect first_pads(tab) == "Save, Save, Save"
+  choose_saw(tab, "Needle")
+  tab.click("Undo")
+  expect first_pads(tab) == "Save, Save, Save"
+  choose_saw(tab, "Carpenter")
+  expect first_pads(tab) == "F♯5, Save, Save"
+}
+
+test "Undo doesn't replace a bend that another tab has saved since" {
+  (tab, other) = (open_tab("/"), open_tab("/"))
+  tab.press("1")
+  tab.click("Clear pad 1")
+  set_bend(other, 305, 450)
+  other.press("1")
+  tab.click("Undo")
+  expect first_pads(tab) == "A♯5 +21, Save, Save"
+  expect tab.is_visible("Pad 1 has a newer bend, which was kept.")
+}
+
+test "a stored bend is used only if it's within the settings' limits" {
+  (dip, expected) = each((200, "F♯5, Save, Save"), (9000, "Save, Save, Save"))
+  tab = open_blank_tab()
+  tab.store(
+    :local,
+    "bends",
+    `{"bends":[[["carpenter",1],{"dip":DIP,"curl":700}]]}`.replace("DIP", "{dip}"),
+  )
+  tab.visit("/")
+  expect first_pads(tab) == expected
+}

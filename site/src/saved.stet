@@ -1,0 +1,29 @@
+// Keeps the shelf of saved bends in the browser.
+import storage
+import widgets/toasts
+import ./rules/shelf { Pad, Shelf }
+import ./studio
+
+live slot = storage.slot("bends", Shelf())
+pub live shelf = @slot.value
+
+// An empty pad saves the present bend, and a full one returns to its own.
+pub fn press(pad: Pad) {
+  (saw, aim) = (studio.saw, studio.aim)
+  if @shelf.get(saw, pad) is some(bend) {
+    studio.bend_to(bend)
+  } else {
+    _ = @slot.change(it => it.save(saw, pad, aim))
+  }
+}
+
+pub action clear(pad: Pad) {
+  overlap if running
+
+  saw = studio.saw
+  bend = @slot.change(it => it.clear(saw, pad)) else return
+  if not await toasts.show_with_button("Cleared the {saw.title}'s pad {pad}.", "Undo") { return }
+  if not @slot.change(it => it.save(saw, pad, bend)) {
+    toasts.show("Pad {pad} has a newer bend, which was kept.", kind: :warning)
+  }
+}
