@@ -1,4 +1,4 @@
-import test_tabs { css, open_tab }
+import test_tabs { css, open_tab, wait }
 import ./helpers { center_of, points_of, set_bend, text_of }
 import ./rules/vector { Vector }
 import ./speaker { Audio }
@@ -40,4 +40,14 @@ test "the readout gives the note and the settings" {
   expect text_of(tab, ".figure") == "30.5° | 45.0%"
   expect text_of(tab, ".note, .cents") == "A♯5 | 21 cents sharp"
   expect text_of(tab, ".readout dd") == "943.5 Hz | 12.4 s | 41.0 cm"
+}
+
+test "a sharp note is eased into tune, and a clank can't be" {
+  tab = open_tab("/")
+  set_bend(tab, 305, 450)
+  if each(true, false) { tab.press("e") } else { tab.click("Ease into tune") }
+  wait(1s)
+  expect text_of(tab, ".note, .cents") == "A♯5 | in tune"
+  set_bend(tab, 305, 0)
+  expect tab.is_disabled("Ease into tune")
 }

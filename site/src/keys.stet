@@ -5,10 +5,11 @@ import ./rules/shelf { Pad, pad_count }
 import ./saved
 import ./studio
 
-type Action = strike | pad(Pad)
+type Action = strike | tune_up | pad(Pad)
 
 const playing: List<Command<Action>> = [
   Command { id: :strike, label: "Strike the blade", keys: "s" },
+  Command { id: :tune_up, label: "Ease onto the nearest note", keys: "e" },
 ]
 
 const commands = playing + List.filled_by(pad_count, i => pad_command(i + 1))
@@ -35,6 +36,7 @@ pub fn press(event: KeyEvent) {
   } else if not event.repeat and @listener.press(event, commands) is some(action) {
     match action {
       :strike => studio.strike()
+      :tune_up => studio.tune_up()
       :pad(pad) => saved.press(pad)
     }
   }

@@ -3,6 +3,7 @@ import ./held
 import ./rules/bend { Bend }
 import ./rules/instrument { Instrument }
 import ./rules/saw { Saw }
+import ./rules/tuning
 
 // A hidden tab gets no frames, so a longer gap than this counts as this.
 const longest_frame_ms = 100.0
@@ -18,6 +19,7 @@ pub live seconds_alive = @instrument.seconds_alive
 pub live sound = @instrument.sound()
 
 pub fn bend_to(bend: Bend) { @instrument.aim_at(bend) }
+pub fn tune_up() { bend_to(tuning.tuned(@saw, @aim)) }
 pub fn take_up(chosen: Saw) { @instrument.take_up(chosen) }
 pub fn strike() { @instrument.strike() }
 

@@ -43,6 +43,14 @@ pub view Settings() {
       <button class="small" aria-pressed={held.is_bow_guided} on.click={held.toggle_guide()}>
         "Guide my bow"
       </button>
+      <button
+        class="small"
+        aria-label="Ease into tune"
+        disabled={studio.blade.spot is none}
+        on.click={studio.tune_up()}
+      >
+        "Ease into tune" <kbd>"E"</kbd>
+      </button>
     </div>
   </section>
 }
