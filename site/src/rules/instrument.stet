@@ -16,8 +16,6 @@ const choke_seconds = 0.4
 // A spot that rings for less than this leaks too fast to be bowed to full voice.
 pub const clear_ring_seconds = 2.0
 
-// A trembling knee shakes the dip by this many tenths of a degree.
-const tremble_depth = 7.0
 const tremble_hertz = 5.6
 
 // What the player is doing, apart from bending the blade.
@@ -97,7 +95,7 @@ pub fn Instrument.advance(edit self, hands: Hands, seconds: F64) {
 
   @hand = @hand.toward(@aim, (100.0 * easing(seconds, glide_seconds)).to_int_clamped(1, 100))
   @seconds_trembling = if hands.is_trembling { @seconds_trembling + seconds } else { 0.0 }
-  shake = tremble_depth * (tau * tremble_hertz * @seconds_trembling).sin()
+  shake = tremble_depth(@hand) * (tau * tremble_hertz * @seconds_trembling).sin()
   @flex(if hands.is_trembling { @hand.moved(dip: shake) } else { @hand })
 
   if hands.is_bowing and not @bow.is_drawn and @blade.spot is none { @clank() }
@@ -107,6 +105,9 @@ pub fn Instrument.advance(edit self, hands: Hands, seconds: F64) {
   if @blade.spot is some(spot) { @level = level_after(@level, spot, @bow, seconds) }
   @seconds_alive = if @level > 0.0 { @seconds_alive + seconds } else { 0.0 }
 }
+
+// How far a trembling knee shakes the dip. Low notes lie closer together, so they get less.
+fn tremble_depth(hand: Bend) -> F64 { 4.0 + F64(hand.dip) / 60.0 }
 
 // A note that's ringing carries over to the new shape, or ends in a clank if the S is lost.
 fn Instrument.flex(edit self, bend: Bend) {
