@@ -37,6 +37,7 @@ main {
 .readout { place-self: end start }
 
 h1 { font-size: 2.1rem; font-style: italic; font-weight: 400; letter-spacing: 0 }
+.tagline { color: var(--mist) }
 
 aside {
   display: grid;

@@ -5,8 +5,10 @@ import ./panels/pads { Pads }
 import ./panels/readout { Readout }
 import ./panels/saws { Saws }
 import ./panels/settings { Settings }
+import ./panels/songbook { Progress, Songbook }
 import ./speaker
 import ./stage/stage { Stage }
+import ./studio
 
 with speaker.Audio = speaker.WebAudio {}
 
@@ -21,15 +23,21 @@ view Page() {
     on.pointerdown={speaker.wake()}
     on.pointerup={speaker.wake()}
   >
-    <div class="scene">
+    <div id="scene" class="scene">
       <header>
         <h1>"The Singing Saw"</h1>
+        if studio.rehearsal is some(run) {
+          <Progress run={run}/>
+        } else {
+          <p class="tagline">"Bend it into an S, and bow where the curve reverses."</p>
+        }
       </header>
       <Stage/>
       <Readout/>
       <Controls/>
     </div>
     <aside>
+      <Songbook/>
       <Saws/>
       <Pads/>
       <Settings/>

@@ -10,6 +10,7 @@ var holders = Map<Holder, Control>()
 
 pub var is_bow_guided = false
 
+pub live is_any_held = not @holders.is_empty()
 pub live hands = Hands { slide: slide(), is_bowing: is_held(:bow), is_trembling: is_held(:tremble) }
 
 pub fn is_held(control: Control) -> Bool { @holders.any((_, held) => held == control) }

@@ -5,11 +5,12 @@ import ./rules/shelf { Pad, pad_count }
 import ./saved
 import ./studio
 
-type Action = strike | tune_up | pad(Pad)
+type Action = strike | tune_up | stop_tune | pad(Pad)
 
 const playing: List<Command<Action>> = [
   Command { id: :strike, label: "Strike the blade", keys: "s" },
   Command { id: :tune_up, label: "Ease onto the nearest note", keys: "e" },
+  Command { id: :stop_tune, label: "Stop the tune", keys: "escape" },
 ]
 
 const commands = playing + List.filled_by(pad_count, i => pad_command(i + 1))
@@ -37,6 +38,7 @@ pub fn press(event: KeyEvent) {
     match action {
       :strike => studio.strike()
       :tune_up => studio.tune_up()
+      :stop_tune => studio.stop_tune()
       :pad(pad) => saved.press(pad)
     }
   }

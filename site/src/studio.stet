@@ -2,13 +2,18 @@
 import ./held
 import ./rules/bend { Bend }
 import ./rules/instrument { Instrument }
+import ./rules/rehearsal { Performer, Rehearsal }
 import ./rules/saw { Saw }
 import ./rules/tuning
+import ./rules/tunes { Tune }
 
 // A hidden tab gets no frames, so a longer gap than this counts as this.
 const longest_frame_ms = 100.0
 
 var instrument = Instrument(:carpenter, Bend { dip: 200, curl: 700 })
+
+// A tune that has ended stays here, so that the page can say how it went.
+pub var rehearsal: Rehearsal? = none
 
 pub live aim = @instrument.aim
 pub live blade = @instrument.blade
@@ -18,16 +23,54 @@ pub live level = @instrument.level
 pub live seconds_alive = @instrument.seconds_alive
 pub live sound = @instrument.sound()
 
-pub fn bend_to(bend: Bend) { @instrument.aim_at(bend) }
+// These are none unless a tune is under way.
+pub live step = @rehearsal?.step()
+pub live performer = if @step is none { none } else { @rehearsal?.performer }
+
+pub fn bend_to(bend: Bend) {
+  take_over()
+  @instrument.aim_at(bend)
+}
+
 pub fn tune_up() { bend_to(tuning.tuned(@saw, @aim)) }
-pub fn take_up(chosen: Saw) { @instrument.take_up(chosen) }
-pub fn strike() { @instrument.strike() }
+
+pub fn strike() {
+  take_over()
+  @instrument.strike()
+}
+
+// A tune's notes were fitted to one saw, so it can't go on with another.
+pub fn take_up(chosen: Saw) {
+  if chosen != @saw { stop_tune() }
+  @instrument.take_up(chosen)
+}
+
+pub fn start_tune(tune: Tune, who: Performer) { @rehearsal = Rehearsal(tune, @saw, who) }
+pub fn stop_tune() { @rehearsal = none }
+
+// The ghost gives the saw back as soon as the player touches it.
+fn take_over() {
+  if @performer == :ghost { stop_tune() }
+}
 
 task play {
   var last_frame = await Window.next_frame()
   loop {
     now = await Window.next_frame()
-    @instrument.advance(held.hands, min(now - last_frame, longest_frame_ms) / 1000.0)
+    advance(min(now - last_frame, longest_frame_ms) / 1000.0)
     last_frame = now
   }
+}
+
+fn advance(seconds: F64) {
+  if held.is_any_held { take_over() }
+  if @rehearsal is some(run) and run.performer == :ghost and run.step() is some(next) {
+    @instrument.aim_at(next.bend)
+    @instrument.advance(run.ghost_hands(), seconds)
+  } else {
+    @instrument.advance(held.hands, seconds)
+  }
+
+  heard = @sound
+  if edit @rehearsal is some(run) { run.advance(heard, seconds) }
 }

@@ -39,6 +39,10 @@ view HeldButton(control: Control, cap: Str, label: Str) {
 }
 
 fn advice() -> Str {
+  if studio.performer == :ghost {
+    return "Watch the bow chase the spot. Drag the ring to take over."
+  }
+
   spot = studio.blade.spot else return advice_without_spot()
   if studio.bow.is_drawn and studio.sound.scrape > 0.5 {
     return if spot.place > studio.bow.place {

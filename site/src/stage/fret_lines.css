@@ -2,5 +2,6 @@
 .fret { fill: none; stroke: var(--mist); stroke-opacity: 0.5; stroke-linecap: round; stroke-linejoin: round }
 .fret.sharp { stroke-opacity: 0.35; stroke-dasharray: 1 5 }
 .fret.nearest { stroke: var(--spirit); stroke-opacity: 1; stroke-width: 1.8 }
+.fret.wanted { stroke: var(--lamp); stroke-opacity: 1; stroke-width: 3; stroke-dasharray: none }
 .fret-name { fill: var(--mist); font-size: 14px; text-anchor: middle; dominant-baseline: central }
 .fret-name.nearest { fill: var(--spirit) }

@@ -10,7 +10,7 @@ const label_room = 19.0
 
 data Label { key note: Int, at: Vector }
 
-pub view FretLines(saw: Saw, nearest: Int?) {
+pub view FretLines(saw: Saw, nearest: Int?, wanted: Int?) {
   live chart = chart_of(saw)
 
   <polygon class="reach" points={polyline(@chart.border)}/>
@@ -19,6 +19,7 @@ pub view FretLines(saw: Saw, nearest: Int?) {
       class="fret"
       class.sharp={notes.is_sharp(fret.note)}
       class.nearest={nearest == fret.note}
+      class.wanted={wanted == fret.note}
       data-note={notes.name(fret.note)}
       points={polyline(fret.line)}
     />

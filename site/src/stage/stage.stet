@@ -8,7 +8,7 @@ import ./picture
 import ./steel
 
 // A press this close to the knob takes hold of it without moving it, so the note doesn't jump.
-const grab_distance = 30.0
+const grab_distance = 20.0
 
 // The pointer that's holding the knob, and where the knob is from there.
 data Grip { pointer: Int, offset: Vector }
@@ -56,7 +56,11 @@ pub view Stage() {
         <stop offset="1" stop-color="#8ff5d8" stop-opacity="0"/>
       </radialGradient>
     </defs>
-    <FretLines saw={studio.saw} nearest={studio.blade.spot?.tone.note()}/>
+    <FretLines
+      saw={studio.saw}
+      nearest={studio.blade.spot?.tone.note()}
+      wanted={studio.step?.note}
+    />
     <steel.Handsaw blade={studio.blade}/>
     <steel.Lever blade={studio.blade} is_held={@grip is not none}/>
     if studio.blade.spot is some(spot) { <steel.Spot saw={studio.saw} spot={spot}/> }

@@ -1,0 +1,75 @@
+import test_tabs { BrowserTab, css, open_tab, wait }
+import ../helpers { center_of, choose_saw, hold, is_bowing, is_sounding, points_of, text_of }
+import ../speaker { Audio }
+
+with test_tabs, Audio = helpers.NoAudio {}
+
+fn open_at_low_frame_rate() -> BrowserTab {
+  tab = open_tab("/")
+  tab.set_frame_rate(10)
+  tab
+}
+
+test "the ghost plays a tune in time, and then lifts the bow" {
+  tab = open_at_low_frame_rate()
+  tab.click("Hear Greensleeves")
+  expect text_of(tab, ".rehearsal li") == "D5 | F5 | G5 | A5 | A♯5 | A5 | G5"
+  wait(1500ms)
+  expect text_of(tab, ".note") == "F5" and text_of(tab, ".rehearsal li:first-child") == "F5"
+  expect is_sounding(tab) and is_bowing(tab)
+
+  // The tune has 46 beats of 0.3 s.
+  wait(12s)
+  expect tab.is_visible("The ghost is playing Greensleeves.")
+  wait(500ms)
+  expect tab.is_visible("That was Greensleeves. Now you try.") and not is_bowing(tab)
+  expect tab.is_visible("Hear Greensleeves")
+}
+
+test "the ghost stops when it's told to, or when the player takes the saw" {
+  tab = open_tab("/")
+  for way in 0..6 {
+    tab.click("Hear Swan Lake")
+    expect is_bowing(tab)
+    match way {
+      0 => tab.click("Stop Swan Lake")
+      1 => tab.press("escape")
+      2 => tab.type("Dip", "100")
+      3 => hold(tab, "space", 100ms)
+      4 => tab.press("s")
+      else => choose_saw(tab, "Tenon")
+    }
+
+    expect not is_bowing(tab) and tab.count(css(".rehearsal, .wanted")) == 0
+  }
+}
+
+fn move_to_amber_line(tab: BrowserTab) {
+  (knob, point) = (center_of(tab, ".knob"), points_of(tab, ".wanted")[3])
+  tab.point_at(css(".stage"), knob.x, knob.y)
+  tab.pointer_down()
+  tab.point_at(css(".stage"), point.x, point.y)
+  tab.pointer_up()
+  wait(700ms)
+}
+
+test "a player who follows the amber lines finishes the tune, and is told of any break" {
+  set_time_limit(120s)
+  tab = open_at_low_frame_rate()
+  tab.click("Guide my bow")
+  tab.click("Try Greensleeves")
+  move_to_amber_line(tab)
+  expect tab.is_visible("Greensleeves: sound the amber line. 18 to go.")
+  tab.key_down("space")
+  wait(1s)
+  expect tab.is_visible("Greensleeves: sound the amber line. 17 to go.")
+
+  (loses_the_s, ending) = each((false, "and the note never died"), (true, "with 1 break"))
+  if loses_the_s {
+    tab.type("Curl", "0")
+    wait(1s)
+  }
+
+  for _ in 0..17 { move_to_amber_line(tab) }
+  expect tab.is_visible("You played Greensleeves, {ending}.")
+}
