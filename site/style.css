@@ -23,6 +23,8 @@ main {
 
 /* The title and the readout lie over the picture's empty corners. */
 .scene {
+  position: relative;
+  isolation: isolate;
   display: grid;
   grid-template: minmax(0, 1fr) auto / minmax(0, 1fr);
   min-height: 0;

@@ -7,6 +7,7 @@ import ./panels/saws { Saws }
 import ./panels/settings { Settings }
 import ./panels/songbook { Progress, Songbook }
 import ./speaker
+import ./stage/night { Night }
 import ./stage/stage { Stage }
 import ./studio
 
@@ -24,6 +25,7 @@ view Page() {
     on.pointerup={speaker.wake()}
   >
     <div id="scene" class="scene">
+      <Night/>
       <header>
         <h1>"The Singing Saw"</h1>
         if studio.rehearsal is some(run) {

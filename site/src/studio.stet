@@ -22,6 +22,7 @@ pub live bow = @instrument.bow
 pub live level = @instrument.level
 pub live seconds_alive = @instrument.seconds_alive
 pub live sound = @instrument.sound()
+pub live is_scraping = @sound.scrape > 0.5
 
 // These are none unless a tune is under way.
 pub live step = @rehearsal?.step()

@@ -44,7 +44,7 @@ fn advice() -> Str {
   }
 
   spot = studio.blade.spot else return advice_without_spot()
-  if studio.bow.is_drawn and studio.sound.scrape > 0.5 {
+  if studio.is_scraping {
     return if spot.place > studio.bow.place {
       "Scraping! Slide the bow toward the tip."
     } else {

@@ -4,7 +4,7 @@ import ../rules/vector { Vector }
 pub const left = -180.0
 pub const top = -370.0
 pub const width = 880.0
-pub const height = 750.0
+pub const height = 715.0
 
 // We look down on the blade from in front, so each millimeter of its width is drawn as this step
 // away from the smooth edge.

@@ -1,9 +1,11 @@
 // The picture that the player plays on.
 import ../rules/lever
+import ../rules/shape { link_count }
 import ../rules/vector { Vector }
 import ../studio
 import ./bow_stick { BowStick }
 import ./fret_lines { FretLines }
+import ./ghost { Clank, Ghost }
 import ./picture
 import ./steel
 
@@ -63,7 +65,16 @@ pub view Stage() {
     />
     <steel.Handsaw blade={studio.blade}/>
     <steel.Lever blade={studio.blade} is_held={@grip is not none}/>
-    if studio.blade.spot is some(spot) { <steel.Spot saw={studio.saw} spot={spot}/> }
+    if studio.blade.spot is some(spot) {
+      <steel.Spot saw={studio.saw} spot={spot} is_named={not studio.bow.is_drawn}/>
+    }
+    if studio.blade.spot is some(spot) and studio.level > 0.0 {
+      middle = spot.point + picture.depth * (studio.saw.width_at(spot.place) / 2.0)
+      <Ghost from={middle} level={studio.level} is_choked={studio.is_scraping}/>
+    }
+    if studio.sound.clanks > 0 {
+      <Clank key={studio.sound.clanks} at={studio.blade.points[link_count / 2]}/>
+    }
     <BowStick blade={studio.blade} bow={studio.bow}/>
   </svg>
 }

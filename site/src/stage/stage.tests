@@ -1,5 +1,5 @@
 import test_tabs { BrowserTab, css, open_tab, wait }
-import ../helpers { center_of, points_of, text_of }
+import ../helpers { attribute_of, center_of, hold, number, points_of, set_bend, text_of }
 import ../speaker { Audio }
 
 with test_tabs, Audio = helpers.NoAudio {}
@@ -62,4 +62,23 @@ test "putting the knob on a drawn fret sounds that fret's note, and lights it" {
     expect text_of(tab, ".note") == name and text_of(tab, ".fret-name.nearest") == name
     expect tab.attribute(css(".fret.nearest"), "data-note") == name
   }
+}
+
+test "the ghost comes with the note, fades with it and goes with it" {
+  tab = open_tab("/")
+  tab.set_frame_rate(10)
+  expect tab.count(css(".ghost")) == 0
+  tab.press("s")
+  expect number(attribute_of(tab, ".ghost", "opacity")) > 0.95
+  wait(7s)
+  expect 0.3 < number(attribute_of(tab, ".ghost", "opacity")) < 0.5
+  wait(8s)
+  expect tab.count(css(".ghost, .clank")) == 0
+}
+
+test "an arch that's struck or bowed shows a clank, and no ghost" {
+  tab = open_tab("/")
+  set_bend(tab, 300, 0)
+  hold(tab, each("s", "space"), 300ms)
+  expect tab.count(css(".clank")) == 1 and tab.count(css(".ghost")) == 0
 }

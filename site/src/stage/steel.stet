@@ -4,7 +4,7 @@ import ../rules/lever
 import ../rules/saw { Saw }
 import ../rules/shape { heel_degrees, link_count, link_length }
 import ../rules/vector { Vector }
-import ./picture { coordinates, depth, polyline }
+import ./picture { depth, polyline }
 
 pub view Handsaw(blade: Blade) {
   live near = blade.points
@@ -76,7 +76,7 @@ pub view Lever(blade: Blade, is_held: Bool) {
   </g>
 }
 
-pub view Spot(saw: Saw, spot: SweetSpot) {
+pub view Spot(saw: Saw, spot: SweetSpot, is_named: Bool) {
   live far = spot.point + depth * saw.width_at(spot.place)
 
   <g class="spot">
@@ -89,6 +89,8 @@ pub view Spot(saw: Saw, spot: SweetSpot) {
     />
     <polyline points={polyline([spot.point, @far])}/>
     <circle class="mark" cx={spot.point.x} cy={spot.point.y} r="6.5"/>
-    <text transform="translate({coordinates(spot.point)})" x="-26" y="34">"sweet spot"</text>
+    if is_named {
+      <text x={spot.point.x - 30.0} y={spot.point.y + 30.0}>"sweet spot"</text>
+    }
   </g>
 }
