@@ -1,6 +1,7 @@
 import widgets/toasts
 import ./keys
 import ./panels/controls { Controls }
+import ./panels/help { Help }
 import ./panels/pads { Pads }
 import ./panels/readout { Readout }
 import ./panels/saws { Saws }
@@ -43,6 +44,7 @@ view Page() {
       <Saws/>
       <Pads/>
       <Settings/>
+      <Help/>
     </aside>
     <toasts.ToastList/>
   </main>

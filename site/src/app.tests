@@ -1,5 +1,5 @@
 import test_tabs { css, open_tab, wait }
-import ./helpers { center_of, points_of, set_bend, text_of }
+import ./helpers { center_of, is_bowing, points_of, set_bend, text_of }
 import ./rules/vector { Vector }
 import ./speaker { Audio }
 
@@ -50,4 +50,14 @@ test "a sharp note is eased into tune, and a clank can't be" {
   expect text_of(tab, ".note, .cents") == "A♯5 | in tune"
   set_bend(tab, 305, 0)
   expect tab.is_disabled("Ease into tune")
+}
+
+test "the help opens and closes, and doesn't leave the bow stuck down" {
+  tab = open_tab("/")
+  tab.key_down("space")
+  tab.click("How does a saw sing?")
+  expect tab.is_visible("Strike the blade")
+  tab.key_up("space")
+  tab.click("Back to the saw")
+  expect not tab.is_visible("Strike the blade") and not is_bowing(tab)
 }

@@ -5,9 +5,9 @@ import ./rules/shelf { Pad, pad_count }
 import ./saved
 import ./studio
 
-type Action = strike | tune_up | stop_tune | pad(Pad)
+pub type Action = strike | tune_up | stop_tune | pad(Pad)
 
-const playing: List<Command<Action>> = [
+pub const playing: List<Command<Action>> = [
   Command { id: :strike, label: "Strike the blade", keys: "s" },
   Command { id: :tune_up, label: "Ease onto the nearest note", keys: "e" },
   Command { id: :stop_tune, label: "Stop the tune", keys: "escape" },
