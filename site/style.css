@@ -16,7 +16,7 @@
 main {
   display: grid;
   grid-template-columns: minmax(0, 1fr) 21.5rem;
-  height: 100dvh;
+  height: max(100dvh, 36rem);
   background: var(--night);
   color: var(--moon);
 }
@@ -35,11 +35,14 @@ main {
 
 .scene > header, .stage, .readout { grid-area: 1 / 1 }
 .scene > header, .readout { z-index: 1; margin: 1.5rem 2rem; pointer-events: none }
-.scene > header { place-self: start }
+.scene > header { position: relative; place-self: start }
 .readout { place-self: end start }
 
-h1 { font-size: 2.1rem; font-style: italic; font-weight: 400; letter-spacing: 0 }
-.tagline { color: var(--mist) }
+h1 { margin-bottom: 0.35rem; font-size: 2.1rem; font-style: italic; font-weight: 400; letter-spacing: 0 }
+.tagline { margin: 0; color: var(--mist) }
+
+/* This appears in the middle of the first press, so it mustn't push anything aside. */
+header .warning { position: absolute; top: 100%; margin: 0.25rem 0 }
 
 aside {
   display: grid;
@@ -56,3 +59,17 @@ aside h2 small { margin-left: 0.4rem; color: var(--mist); font: 0.75rem var(--fo
 aside button { border: 1px solid var(--line); background: #151c38; color: var(--moon) }
 aside button:hover { background: #1d2649 }
 aside button[aria-pressed="true"] { border-color: var(--spirit); background: #14303a; color: var(--spirit) }
+
+dialog, .toast { border-color: var(--line); background: #121936 }
+
+/* A narrow window has no empty corners, so the parts go one below another. */
+@media (width < 60rem) {
+  main { display: block; height: auto }
+  .scene { display: flex; flex-direction: column }
+  .scene > header, .readout { align-self: stretch; margin: 1rem 1rem 0 }
+  .scene > header { min-height: 6.25rem }
+  .readout { margin-top: -2rem }
+  .stage { max-height: 72svh }
+  h1 { font-size: 1.7rem }
+  aside { grid-template-columns: repeat(auto-fit, minmax(17rem, 1fr)); align-items: start; border: 0 }
+}

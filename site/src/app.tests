@@ -61,3 +61,26 @@ test "the help opens and closes, and doesn't leave the bow stuck down" {
   tab.click("Back to the saw")
   expect not tab.is_visible("Strike the blade") and not is_bowing(tab)
 }
+
+test "on a phone, the saw and its keys fit one screen, and two fingers can play it" {
+  tab = open_tab("/")
+  tab.resize(360, 680)
+  expect not tab.overflows_horizontally(css("html"))
+  key = tab.bounding_box("Hold to bow")
+  expect key.y + key.height < 680.0
+
+  tab.finger_down("Hold to bow", 20.0, 20.0)
+  tab.finger_down(css(".stage"), 540.0, 0.0, finger: 2)
+  wait(1s)
+  expect is_bowing(tab) and (center_of(tab, ".knob") - Vector { x: 540.0 }).length() < 4.0
+  expect tab.bounding_box("Hold to bow").y == key.y
+  tab.cancel_touch()
+  expect not is_bowing(tab)
+}
+
+test "clicking and typing at random breaks nothing" {
+  set_time_limit(120s)
+  tab = open_tab("/")
+  tab.set_frame_rate(4)
+  tab.run_random_steps(60)
+}

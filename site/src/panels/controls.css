@@ -25,3 +25,9 @@ button {
 kbd { padding: 0; border: 0; background: none; box-shadow: none; color: var(--moon); font: 600 0.95rem var(--font-sans) }
 .main-key { border-color: var(--spirit) }
 button[aria-pressed="true"], button:active { border-bottom-width: 1px; background: #1f5a56; color: var(--moon) }
+
+/* The advice has room for two lines, so that the keys don't move under a finger when it changes. */
+@media (width < 40rem) {
+  .advice { min-height: 2.6em; align-content: end; font-size: 1rem }
+  button { font-size: 0.72rem }
+}

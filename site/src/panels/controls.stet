@@ -1,15 +1,9 @@
 // The row of keys under the saw, which can also be pressed with a pointer or a finger.
 import ../held { Control }
-import ../speaker
 import ../studio
 
 pub view Controls() {
   <footer class="controls">
-    if speaker.has_failed {
-      <p role="alert" class="alert warning">
-        "The sound couldn't start. It needs a recent browser, and a page that's served over https."
-      </p>
-    }
     <p role="status" class="advice">{advice()}</p>
     <div class="keys">
       <HeldButton control={:toward_heel} cap="A ←" label="To heel"/>

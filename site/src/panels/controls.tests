@@ -94,7 +94,7 @@ test "W shakes the pitch, and leaves it as it was" {
 
 test "a browser that can't make sound says so, once it's played" {
   tab = open_tab("/")
-  expect tab.count(css(".alert")) == 0
+  expect tab.count(css(".warning")) == 0
   tab.press("s")
-  expect tab.has_text(css(".alert"), "The sound couldn't start.")
+  expect tab.has_text(css(".warning"), "The sound couldn't start.")
 }

@@ -31,7 +31,7 @@ pub view Help() {
           " save a bend to an empty pad, or slide back to a saved one."
         </p>
         <shortcuts.Sheet commands={keys.playing}/>
-        <button class="primary" on.click={@is_open = false}>"Back to the saw"</button>
+        <button on.click={@is_open = false}>"Back to the saw"</button>
       </div>
     </dialog.Dialog>
   }

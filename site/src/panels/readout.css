@@ -6,3 +6,9 @@ dl { display: grid; grid-template-columns: repeat(4, 5.25rem); gap: 0; margin-to
 dt { font-size: 0.75rem }
 dd { margin: 0 }
 .alive dd { color: var(--spirit) }
+
+@media (width < 60rem) {
+  .readout { height: 6.75rem }
+  .note { font-size: 2.75rem }
+  dl { grid-template-columns: repeat(4, minmax(0, 5.25rem)) }
+}

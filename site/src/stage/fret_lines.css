@@ -5,3 +5,9 @@
 .fret.wanted { stroke: var(--lamp); stroke-opacity: 1; stroke-width: 3; stroke-dasharray: none }
 .fret-name { fill: var(--mist); font-size: 14px; text-anchor: middle; dominant-baseline: central }
 .fret-name.nearest { fill: var(--spirit) }
+
+@media (width < 40rem) {
+  .fret { stroke-width: 2 }
+  .fret.nearest, .fret.wanted { stroke-width: 4.5 }
+  .fret-name { font-size: 19px }
+}

@@ -6,7 +6,7 @@ import ../rules/vector { Vector }
 import ./picture { polyline }
 
 const label_offset = 17.0
-const label_room = 19.0
+const label_room = 21.0
 
 data Label { key note: Int, at: Vector }
 

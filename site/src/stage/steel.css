@@ -15,3 +15,7 @@
 .lever .knob { fill: var(--lamp) }
 .lever .ring { fill: var(--lamp); fill-opacity: 0.3; stroke: var(--lamp); stroke-width: 2.5 }
 .lever.held .ring { fill-opacity: 0.05 }
+
+@media (width < 40rem) {
+  .spot text { font-size: 26px }
+}
