@@ -84,3 +84,10 @@ test "clicking and typing at random breaks nothing" {
   tab.set_frame_rate(4)
   tab.run_random_steps(60)
 }
+
+test "in the help, Space presses a button as usual" {
+  tab = open_tab("/")
+  tab.click("How does a saw sing?")
+  tab.press_in("Back to the saw", "space")
+  expect not tab.is_visible("Back to the saw")
+}

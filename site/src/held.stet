@@ -14,6 +14,7 @@ pub live is_any_held = not @holders.is_empty()
 pub live hands = Hands { slide: slide(), is_bowing: is_held(:bow), is_trembling: is_held(:tremble) }
 
 pub fn is_held(control: Control) -> Bool { @holders.any((_, held) => held == control) }
+pub fn is_holding(holder: Holder) -> Bool { @holders.has(holder) }
 
 pub fn hold(holder: Holder, control: Control) { @holders[holder] = control }
 pub fn release(holder: Holder) { _ = @holders.swap_remove(holder) }

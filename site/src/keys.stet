@@ -45,8 +45,8 @@ pub fn press(event: KeyEvent) {
 }
 
 pub fn release(event: KeyEvent) {
-  // Space is always the bow, so it mustn't also click whichever button has the focus.
-  if event.key == " " { event.prevent_default() }
+  // A Space that has drawn the bow mustn't also click whichever button has the focus.
+  if held.is_holding(:key(event.code)) { event.prevent_default() }
 
   // A Mac doesn't report the keys that were let go while ⌘ was down.
   if event.key == "Meta" { held.release_all() } else { held.release(:key(event.code)) }

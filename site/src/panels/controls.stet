@@ -34,7 +34,7 @@ view HeldButton(control: Control, cap: Str, label: Str) {
 
 fn advice() -> Str {
   if studio.performer == :ghost {
-    return "Watch the bow chase the spot. Drag the ring to take over."
+    return "Watch the bow chase the spot. Drag the knob to take over."
   }
 
   spot = studio.blade.spot else return advice_without_spot()
@@ -47,17 +47,17 @@ fn advice() -> Str {
   }
 
   if studio.bow.is_drawn {
-    return "It sings. Drag the ring, and chase the spot with the bow."
+    return "It sings. Drag the knob, and chase the spot with the bow."
   }
 
-  if studio.level > 0.0 { return "It's still ringing. Drag the ring to bend the note." }
-  "Bow the glowing spot, and drag the amber ring to bend the note."
+  if studio.level > 0.0 { return "It's still ringing. Drag the knob to bend the note." }
+  "Bow the glowing spot, and drag the amber knob to bend the note."
 }
 
 fn advice_without_spot() -> Str {
   if studio.blade.bend.dip > 0 {
-    "The curve never reverses. Draw the ring toward the handle."
+    "The curve never reverses. Draw the knob toward the handle."
   } else {
-    "The curve never reverses. Draw the ring down and toward the handle."
+    "The curve never reverses. Draw the knob down and toward the handle."
   }
 }

@@ -20,11 +20,11 @@ pub view Help() {
         </p>
         <p>
           "Push the tip down, and the spot slides toward narrower steel, which sings higher. Each "
-          "line in the air shows where the amber ring gives one note, and the dotted ones are sharps."
+          "line in the air shows where the amber knob gives one note, and the dotted ones are sharps."
         </p>
         <h3>"Playing"</h3>
         <p>
-          "Drag the ring with one hand. With the other, hold " <kbd>"Space"</kbd>
+          "Drag the knob with one hand. With the other, hold " <kbd>"Space"</kbd>
           " to bow, chase the spot with " <kbd>"A"</kbd> " and " <kbd>"D"</kbd>
           " or the left and right arrows, and hold " <kbd>"W"</kbd> " to tremble. The keys "
           <kbd>"1"</kbd> " to " <kbd>"{pad_count}"</kbd>
