@@ -3,7 +3,7 @@ import ./helpers { center_of, is_bowing, points_of, set_bend, text_of }
 import ./rules/vector { Vector }
 import ./speaker { Audio }
 
-with test_tabs, Audio = helpers.NoAudio {}
+with test_tabs, Audio = helpers.Muted {}
 
 // The link at which the line is steepest, unless that's at one of its ends. It finds the reversal
 // by another route than the page's.

@@ -3,10 +3,10 @@ import test_tabs { BrowserTab, css, wait }
 import ./rules/vector { Vector }
 import ./speaker { Audio }
 
-pub data NoAudio {}
+pub data Muted {}
 
-pub NoAudio is Audio {
-  fn is_supported(self) -> Bool { false }
+pub Muted is Audio {
+  fn state(self) -> Audio.state { :muted }
 }
 
 pub fn set_bend(tab: BrowserTab, dip: Int, curl: Int) {

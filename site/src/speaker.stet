@@ -6,13 +6,15 @@ import ./synth/voice { Voice }
 
 // This is a port so that the page tests, which can't hear, can play with no sound.
 pub port Audio {
-  is_supported() -> Bool
+  state() -> available | missing | muted
 }
 
 pub data WebAudio {}
 
 pub WebAudio is Audio {
-  fn is_supported(self) -> Bool { window.supports("AudioContext") }
+  fn state(self) -> Audio.state {
+    if window.supports("AudioContext") { :available } else { :missing }
+  }
 }
 
 pub type Volume = Int where 0 <= it <= 100
@@ -27,8 +29,9 @@ pub fn set_volume(percent: Volume) { @volume = percent }
 pub action wake() {
   restart if running
 
-  if not Audio.is_supported() {
-    @has_failed = true
+  state = Audio.state()
+  if state is not :available {
+    @has_failed = state is not :muted
   } else if @context is some(context) {
     if context.state != :running {
       await context.resume() catch _ { @has_failed = true }

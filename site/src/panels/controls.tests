@@ -2,7 +2,7 @@ import test_tabs { BrowserTab, css, open_tab, wait }
 import ../helpers { center_of, hold, is_bowing, is_sounding, points_of, set_bend, text_of }
 import ../speaker { Audio }
 
-with test_tabs, Audio = helpers.NoAudio {}
+with test_tabs, Audio = helpers.Muted {}
 
 fn gap_to_spot(tab: BrowserTab) -> F64 {
   (center_of(tab, ".contact") - center_of(tab, ".spot .mark")).length()
@@ -95,6 +95,7 @@ test "W shakes the pitch, and leaves it as it was" {
 test "a browser that can't make sound says so, once it's played" {
   tab = open_tab("/")
   expect tab.count(css(".warning")) == 0
+  Audio.state.answer_next(:missing)
   tab.press("s")
   expect tab.has_text(css(".warning"), "The sound couldn't start.")
 }

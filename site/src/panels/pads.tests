@@ -2,7 +2,7 @@ import test_tabs { BrowserTab, css, open_blank_tab, open_tab, wait }
 import ../helpers { attribute_of, choose_saw, is_sounding, set_bend, text_of }
 import ../speaker { Audio }
 
-with test_tabs, Audio = helpers.NoAudio {}
+with test_tabs, Audio = helpers.Muted {}
 
 fn settings_note_and_shape(tab: BrowserTab) -> Text {
   wait(700ms)

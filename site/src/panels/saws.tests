@@ -2,7 +2,7 @@ import test_tabs { css, open_tab }
 import ../helpers { choose_saw, is_sounding, text_of }
 import ../speaker { Audio }
 
-with test_tabs, Audio = helpers.NoAudio {}
+with test_tabs, Audio = helpers.Muted {}
 
 test "each outline has a range of its own" {
   expect open_tab("/").texts(css(".saws small")) == ["G♯3–G5", "E4–G6", "F♯4–F♯5", "C♯5–D♯7"]

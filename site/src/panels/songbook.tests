@@ -2,7 +2,7 @@ import test_tabs { BrowserTab, css, open_tab, wait }
 import ../helpers { center_of, choose_saw, hold, is_bowing, is_sounding, points_of, text_of }
 import ../speaker { Audio }
 
-with test_tabs, Audio = helpers.NoAudio {}
+with test_tabs, Audio = helpers.Muted {}
 
 fn open_at_low_frame_rate() -> BrowserTab {
   tab = open_tab("/")

@@ -2,7 +2,7 @@ import test_tabs { BrowserTab, css, open_tab, wait }
 import ../helpers { attribute_of, center_of, hold, number, points_of, set_bend, text_of }
 import ../speaker { Audio }
 
-with test_tabs, Audio = helpers.NoAudio {}
+with test_tabs, Audio = helpers.Muted {}
 
 fn is_knob_at(tab: BrowserTab, x: F64, y: F64) -> Bool {
   wait(700ms)
