@@ -29,3 +29,9 @@ test "every note can be heard, and dies in the end" (saw: Saw, bend: Bend) {
   expect 100.0 < tone.hertz < 4000.0
   expect 0.2 < tone.ring_seconds < 30.0
 }
+
+test "the blade never has a second reversal, which would go unmarked" (saw: Saw, bend: Bend) {
+  blade = Blade(saw, bend)
+  spot = blade.spot else return
+  expect reversal.find(blade.points[spot.reversal.after - 1..]) is none
+}
