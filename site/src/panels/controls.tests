@@ -54,6 +54,23 @@ test "a struck note is still there to bend five seconds later" {
   expect not is_sounding(tab)
 }
 
+test "holding S down strikes only once" {
+  tab = open_tab("/")
+  tab.key_down("s")
+  wait(1s)
+  tab.key_repeat("s")
+  expect text_of(tab, ".alive dd") == "1.0 s"
+}
+
+test "the ghost stops singing and winces when the bow slips off the spot" {
+  tab = open_tab("/")
+  tab.key_down("space")
+  wait(500ms)
+  expect tab.count(css(".face ellipse")) == 1
+  hold(tab, "d", 400ms)
+  expect tab.count(css(".face")) == 1 and tab.count(css(".face ellipse")) == 0
+}
+
 test "Space bows, and doesn't press the button that was clicked last" {
   tab = open_tab("/")
   tab.click("Guide my bow")

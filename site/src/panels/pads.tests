@@ -20,9 +20,11 @@ test "a saved bend comes back exactly, after other bends, another saw and a relo
 
   choose_saw(tab, "Timber")
   expect first_pads(tab) == "Save, Save, Save"
+  set_bend(tab, 200, 700)
+  tab.press("3")
   set_bend(tab, 100, 0)
   tab.press("2")
-  expect first_pads(tab) == "Save, Clank, Save"
+  expect first_pads(tab) == "Save, Clank, A4 +15"
 
   choose_saw(tab, "Carpenter")
   tab.press("2")

@@ -1,5 +1,5 @@
 import test_tabs { css, open_tab }
-import ../helpers { choose_saw, is_sounding, text_of }
+import ../helpers { choose_saw, is_sounding, points_of, text_of }
 import ../speaker { Audio }
 
 with test_tabs, Audio = helpers.Muted {}
@@ -24,4 +24,14 @@ test "a note ends when its saw is put down, but not when it's chosen again" {
   expect is_sounding(tab)
   choose_saw(tab, "Needle")
   expect not is_sounding(tab)
+}
+
+// A millimeter of width is drawn 0.52 high.
+test "the saw on the stage has the chosen outline" {
+  tab = open_tab("/")
+  for (title, tip_width) in [("Tenon", 80.0), ("Needle", 38.0)] {
+    choose_saw(tab, title)
+    corners = points_of(tab, ".steel:last-of-type")
+    expect (corners[1].y - corners[2].y).is_near(0.52 * tip_width, 0.02)
+  }
 }
