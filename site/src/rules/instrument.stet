@@ -49,6 +49,10 @@ pub fn Instrument.new(saw: Saw, bend: Bend) -> Instrument {
 
 pub fn Instrument.sound(self) -> Sound {
   claim if not curves_both_ways(@blade.points) { result.singing is none and result.scrape == 0.0 }
+  claim if @blade.spot is some(spot) {
+    identical(result.singing, some(Singing { hertz: spot.tone.hertz, level: @level }))
+  }
+
   claim result.strikes == @strikes and result.clanks == @clanks
 
   blows = Sound { strikes: @strikes, clanks: @clanks }
