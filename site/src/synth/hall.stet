@@ -17,15 +17,16 @@ pub fn Hall.new(sample_rate: F64) -> Hall {
   Hall { delays }
 }
 
-// Takes a sample, and returns the echo at the left ear and at the right.
-pub fn Hall.next(edit self, input: F64) -> (F64, F64) {
+// Takes a sample, and returns the echo at the left ear and at the right. The walls send back `echo`
+// of the sound, so at 0 the hall is silent, and it's empty once its longest delay has gone by.
+pub fn Hall.next(edit self, input: F64, echo: F64) -> (F64, F64) {
   (a, b, c, d) =
     (@delays[0].oldest(), @delays[1].oldest(), @delays[2].oldest(), @delays[3].oldest())
-  @delays[0].write(input + 0.5 * (a + b + c + d))
-  @delays[1].write(input + 0.5 * (a - b + c - d))
-  @delays[2].write(input + 0.5 * (a + b - c - d))
-  @delays[3].write(input + 0.5 * (a - b - c + d))
-  (a + c, b + d)
+  @delays[0].write(echo * (input + 0.5 * (a + b + c + d)))
+  @delays[1].write(echo * (input + 0.5 * (a - b + c - d)))
+  @delays[2].write(echo * (input + 0.5 * (a + b - c - d)))
+  @delays[3].write(echo * (input + 0.5 * (a - b - c + d)))
+  (echo * (a + c), echo * (b + d))
 }
 
 fn Delay.oldest(self) -> F64 { @samples[@at] }

@@ -15,6 +15,9 @@ const glide_seconds = 0.012
 // A hidden page stops reporting, and its note mustn't drone on.
 const patience_seconds = 0.5
 
+// This is long enough for the echo to fade, and then for the hall to empty.
+const hush_seconds = 0.25
+
 pub type Voice {
   sample_rate: F64,
   clank: List<Resonator>,
@@ -24,18 +27,20 @@ pub type Voice {
   told: Sound = Sound {},
   told_volume: F64 = 0.0,
   seconds_untold: F64 = 0.0,
+  seconds_to_hush: F64 = 0.0,
   now: Dials = Dials {},
   phase: F64 = 0.0,
   seed: u32 = 1,
 }
 
-// `presence` lets through everything but the clank. It closes when the S is lost, so that not even
-// an echo of the note is left.
+// `presence` lets through everything but the clank, and is closed while there's no S. `echo` closes
+// for a moment when the S is lost, so that the hall keeps nothing of the note.
 type Dials {
   hertz: F64 = 440.0,
   level: F64 = 0.0,
   scrape: F64 = 0.0,
   presence: F64 = 0.0,
+  echo: F64 = 0.0,
   volume: F64 = 0.0,
 }
 
@@ -58,6 +63,11 @@ pub fn Voice.tell(edit self, sound: Sound, volume: F64) {
   if sound.clanks != @told.clanks { _ = ring(edit @clank, 0.25) }
   if sound.strikes != @told.strikes { _ = ring(edit @mallet, 0.2) }
 
+  // If the S came back between two reports, the clank is the only sign that it was lost.
+  if sound.clanks != @told.clanks or (sound.singing is none and @told.singing is not none) {
+    @seconds_to_hush = hush_seconds
+  }
+
   // A new note starts on its pitch, and doesn't swoop in from the last one.
   if @now.level < 0.001 and sound.singing is some(singing) { @now.hertz = singing.hertz }
   @told = sound
@@ -76,7 +86,9 @@ pub fn Voice.fill(edit self, edit block: [F32]) {
     block[at + 1] = F32(right)
   }
 
-  @seconds_untold += F64(block.size / 2) / @sample_rate
+  seconds = F64(block.size / 2) / @sample_rate
+  @seconds_untold += seconds
+  @seconds_to_hush = max(@seconds_to_hush - seconds, 0.0)
 }
 
 fn Voice.goal(self) -> Dials {
@@ -86,7 +98,8 @@ fn Voice.goal(self) -> Dials {
 
   // High notes are turned down, since the ear finds them piercing.
   level = singing.level * min(600.0 / singing.hertz, 1.0).sqrt()
-  Dials { ..quiet, hertz: singing.hertz, level, scrape: @told.scrape, presence: 1.0 }
+  echo = if @seconds_to_hush > 0.0 { 0.0 } else { 1.0 }
+  Dials { ..quiet, hertz: singing.hertz, level, scrape: @told.scrape, presence: 1.0, echo }
 }
 
 fn Dials.glide(edit self, goal: Dials, share: F64) {
@@ -94,13 +107,14 @@ fn Dials.glide(edit self, goal: Dials, share: F64) {
   @level += share * (goal.level + whisper - @level)
   @scrape += share * (goal.scrape + whisper - @scrape)
   @presence += share * (goal.presence + whisper - @presence)
+  @echo += share * (goal.echo + whisper - @echo)
   @volume += share * (goal.volume + whisper - @volume)
 }
 
 fn Voice.next(edit self) -> (F64, F64) {
   direct = @sing() + ring(edit @mallet, 0.0) + ring(edit @rosin, 0.03 * @now.scrape * @grit())
   clank = ring(edit @clank, 0.0)
-  (left, right) = @hall.next(0.07 * direct)
+  (left, right) = @hall.next(0.07 * direct, @now.echo)
   (@mix(direct + left, clank), @mix(direct + right, clank))
 }
 

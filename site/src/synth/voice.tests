@@ -49,6 +49,39 @@ test "a clank is low and short, and no note or echo outlasts it" {
   expect peak(voice.record(Sound { clanks: 1 }, 0.3)) < 0.001
 }
 
+// Returns what's heard from the clank on, when the S is lost for `gap` seconds.
+fn lose_and_regain_the_s(level: F64, gap: F64) -> List<F64> {
+  var voice = Voice(48_000.0)
+  _ = voice.record(note(742.0, level: level), 0.5)
+  voice.record(Sound { clanks: 1 }, gap)
+    + voice.record(Sound { ..note(742.0, level: 0.0), clanks: 1 }, 0.6)
+}
+
+// From 0.2 s on, it sounds just as if there had never been a note. A gap of 0 is an S that was lost
+// and found again between two reports.
+test "a dead note's echo doesn't come back with the S, however soon that is" {
+  gap = each(0.0, 0.016, 0.1, 0.3)
+  (heard, clank_alone) = (lose_and_regain_the_s(1.0, gap), lose_and_regain_the_s(0.0, gap))
+  for i in 9600..heard.size { expect heard[i].is_near(clank_alone[i], 1e-6) }
+}
+
+test "nor does an echo come back if its note ended before the S was lost, with no clank" {
+  var voice = Voice(48_000.0)
+  _ = voice.record(note(742.0), 0.5)
+  expect peak(voice.record(note(742.0, level: 0.0), 0.3)[9600..]) > 0.001
+  _ = voice.record(Sound {}, each(0.1, 0.4))
+  expect peak(voice.record(note(742.0, level: 0.0), 0.5)) < 1e-6
+}
+
+test "a note that follows a clank sounds at once, and has an echo of its own" {
+  var voice = Voice(48_000.0)
+  _ = voice.record(Sound { clanks: 1 }, 0.1)
+  next = Sound { ..note(440.0), clanks: 1 }
+  expect peak(voice.record(next, 0.05)) > 0.3
+  _ = voice.record(next, 0.5)
+  expect peak(voice.record(Sound { ..note(440.0, level: 0.0), clanks: 1 }, 0.3)[9600..]) > 0.001
+}
+
 test "a scrape can be heard, but is well under a note" {
   var voice = Voice(48_000.0)
   expect peak(voice.record(note(440.0, level: 0.0), 0.2)) < 1e-9
