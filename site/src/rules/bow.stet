@@ -10,6 +10,10 @@ const acceleration = 2200.0
 // Where the steel swings less than this, the hair can't catch it and only scrapes.
 const least_swing = 0.15
 
+// A slack S spreads its note over the whole blade, but it still has to be bowed near its reversal.
+// So the bow takes a spot to be no wider than this, which is about where its glow stops growing.
+const widest_spread = 75.0
+
 pub type Slide = still | toward_heel | toward_tip | after_spot
 
 pub data Bow { place: F64, speed: F64 = 0.0, is_drawn: Bool = false }
@@ -28,5 +32,6 @@ pub fn Bow.slide(edit self, slide: Slide, spot: SweetSpot?, seconds: F64) {
 
 // How well the bow drives the note from where it is, from 0 to 1.
 pub fn Bow.bite(self, spot: SweetSpot) -> F64 {
-  max(swing(@place - spot.place, spot.tone.spread) - least_swing, 0.0) / (1.0 - least_swing)
+  spread = min(spot.tone.spread, widest_spread)
+  max(swing(@place - spot.place, spread) - least_swing, 0.0) / (1.0 - least_swing)
 }

@@ -26,6 +26,14 @@ test "a bow that's left behind chokes the note, and one that catches up revives 
   expect saw.level > 0.99 and saw.clanks == 0
 }
 
+test "a slack S can be bowed at its spot, but not from either end of the blade" {
+  var saw = Instrument(each(Saw.all), Bend { dip: 0, curl: each(1, 30) })
+  saw.play(bowing, 1.0)
+  expect saw.level > 0.1
+  saw.play(Hands { ..bowing, slide: each(Slide.toward_tip, Slide.toward_heel) }, 4.0)
+  expect saw.level == 0.0 and saw.sound().scrape == 1.0
+}
+
 test "the bow stops at each end of the blade" {
   var saw = Instrument(:carpenter, s_curve)
   saw.play(Hands { slide: :toward_tip }, 3.0)
