@@ -68,6 +68,10 @@ pub fn Instrument.aim_at(edit self, bend: Bend) { @aim = bend }
 
 // The hands stay as they are, but the old saw takes its note with it.
 pub fn Instrument.take_up(edit self, saw: Saw) {
+  claim @blade.saw == saw and @blade.bend == old @blade.bend and @aim == old @aim
+  claim if saw == old @blade.saw { identical(self, old self) } else { @level == 0.0 }
+  claim @strikes == old @strikes and @clanks == old @clanks
+
   if saw == @blade.saw { return }
   @level = 0.0
   @seconds_alive = 0.0
@@ -77,7 +81,7 @@ pub fn Instrument.take_up(edit self, saw: Saw) {
 // The mallet always finds the sweet spot, if there is one.
 pub fn Instrument.strike(edit self) {
   claim if curves_both_ways(@blade.points) {
-    @level == 1.0 and @clanks == old @clanks
+    @level == 1.0 and @strikes != old @strikes and @clanks == old @clanks
   } else {
     @clanks != old @clanks and @strikes == old @strikes
   }
@@ -96,6 +100,12 @@ pub fn Instrument.advance(edit self, hands: Hands, seconds: F64) {
   claim approaches(old @hand.dip, @hand.dip, @aim.dip)
   claim approaches(old @hand.curl, @hand.curl, @aim.curl)
   claim hands.is_trembling or @blade.bend == @hand
+
+  // It clanks exactly when a blade with no S has the bow put to it, or has just lost its note.
+  spec is_bow_landing = hands.is_bowing and not old @bow.is_drawn
+  claim (@clanks != old @clanks)
+    == (not curves_both_ways(@blade.points) and (is_bow_landing or old @level != 0.0))
+  claim @bow.is_drawn == hands.is_bowing and @strikes == old @strikes
 
   @hand = @hand.toward(@aim, (100.0 * easing(seconds, glide_seconds)).to_int_clamped(1, 100))
   @seconds_trembling = if hands.is_trembling { @seconds_trembling + seconds } else { 0.0 }

@@ -79,6 +79,13 @@ test "losing the S ends the note with a clank, and finding it again doesn't brin
   expect saw.level == 0.0
 }
 
+test "a silent blade loses its S silently" {
+  var saw = Instrument(:carpenter, s_curve)
+  saw.aim_at(arch)
+  saw.play(Hands {}, 1.0)
+  expect saw.sound() == Sound {}
+}
+
 test "a tremble swings the pitch to both sides, and then leaves it where it was" {
   var saw = Instrument(:carpenter, s_curve)
   steady = saw.hertz()
