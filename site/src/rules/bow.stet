@@ -30,8 +30,20 @@ pub fn Bow.slide(edit self, slide: Slide, spot: SweetSpot?, seconds: F64) {
   @place = goal.clamp(@place - @speed * seconds, @place + @speed * seconds)
 }
 
+// The bow is far from a spot once it's 15 cm away, or twice as far as the note spreads.
+pub spec fn is_far(bow: Bow, spot: SweetSpot) -> Bool {
+  distance = (bow.place - spot.place).abs()
+  distance >= 150.0 or distance >= 2.0 * spot.tone.spread
+}
+
 // How well the bow drives the note from where it is, from 0 to 1.
 pub fn Bow.bite(self, spot: SweetSpot) -> F64 {
-  spread = min(spot.tone.spread, widest_spread)
-  max(swing(@place - spot.place, spread) - least_swing, 0.0) / (1.0 - least_swing)
+  claim if is_far(self, spot) { result == 0.0 }
+
+  distance = (@place - spot.place).abs()
+  spread = spot.tone.spread.min_ignoring_nan(widest_spread)
+
+  // The swing is already too small here, but a proof can't follow the exponential that says so.
+  if distance >= 2.0 * spread { return 0.0 }
+  max(swing(distance, spread) - least_swing, 0.0) / (1.0 - least_swing)
 }

@@ -2,7 +2,7 @@
 import math { tau }
 import ./bend { Bend, approaches }
 import ./blade { Blade, SweetSpot }
-import ./bow { Bow, Slide }
+import ./bow { Bow, Slide, is_far }
 import ./reversal { curves_both_ways }
 import ./saw { Saw }
 
@@ -41,6 +41,7 @@ pub type Instrument {
 }
   // Nothing rings in a blade that has no sweet spot.
   claim @blade.spot is not none or @level == 0.0
+  claim 0.0 <= @level <= 1.0
 
 pub fn Instrument.new(saw: Saw, bend: Bend) -> Instrument {
   blade = Blade(saw, bend)
@@ -53,6 +54,11 @@ pub fn Instrument.sound(self) -> Sound {
     identical(result.singing, some(Singing { hertz: spot.tone.hertz, level: @level }))
   }
 
+  claim if @blade.spot is some(spot) and @bow.is_drawn and is_far(@bow, spot) {
+    result.scrape == 1.0
+  }
+
+  claim @bow.is_drawn or result.scrape == 0.0
   claim result.strikes == @strikes and result.clanks == @clanks
 
   blows = Sound { strikes: @strikes, clanks: @clanks }
@@ -107,6 +113,11 @@ pub fn Instrument.advance(edit self, hands: Hands, seconds: F64) {
     == (not curves_both_ways(@blade.points) and (is_bow_landing or old @level != 0.0))
   claim @bow.is_drawn == hands.is_bowing and @strikes == old @strikes
 
+  // Only a bow that's drawn near the sweet spot can start a note, or make one louder.
+  claim if @level > old @level {
+    hands.is_bowing and @blade.spot is some(spot) and not is_far(@bow, spot)
+  }
+
   @hand = @hand.toward(@aim, (100.0 * easing(seconds, glide_seconds)).to_int_clamped(1, 100))
   @seconds_trembling = if hands.is_trembling { @seconds_trembling + seconds } else { 0.0 }
   shake = tremble_depth(@hand) * (tau * tremble_hertz * @seconds_trembling).sin()
@@ -135,18 +146,23 @@ fn Instrument.flex(edit self, bend: Bend) {
   @blade = blade
 }
 
-// The bow feeds the note at the sweet spot, and chokes it anywhere else.
+// The bow feeds the note at the sweet spot, and chokes it anywhere else. The clamps here and in
+// `easing` never act in play, but a proof can't see the range of a power without them.
 fn level_after(level: F64, spot: SweetSpot, bow: Bow, seconds: F64) -> F64 {
+  proved require 0.0 <= level <= 1.0
+  claim 0.0 <= result <= 1.0
+  claim if result > level { bow.is_drawn and not is_far(bow, spot) }
+
   next = if bow.is_drawn {
     goal = bow.bite(spot) * min(spot.tone.ring_seconds / clear_ring_seconds, 1.0)
     level
       + (goal - level) * easing(seconds, if goal > level { swell_seconds } else { choke_seconds })
   } else {
-    level * faintest.pow(seconds / spot.tone.ring_seconds)
+    level * faintest.pow(seconds / spot.tone.ring_seconds).clamp(0.0, 1.0)
   }
 
-  if next < min(level, faintest) { 0.0 } else { next }
+  if next >= min(level, faintest) { min(next, 1.0) } else { 0.0 }
 }
 
 // The share of a gap that's closed in `seconds`, by something that takes `lag` to close most of it.
-fn easing(seconds: F64, lag: F64) -> F64 { 1.0 - (-seconds / lag).exp() }
+fn easing(seconds: F64, lag: F64) -> F64 { (1.0 - (-seconds / lag).exp()).clamp(0.0, 1.0) }

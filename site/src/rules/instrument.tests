@@ -16,6 +16,15 @@ test "bowing the sweet spot keeps a note alive, with no scrape" {
   expect saw.seconds_alive.is_near(60.0, 0.001)
 }
 
+// The claims about a bow that's far off would also be true of one that never made a note.
+test "every S sings when it's bowed at its spot, at any frame rate" (kind: Saw, bend: Bend) {
+  for frames in [10, 60, 240] {
+    var saw = Instrument(kind, bend)
+    for _ in 0..frames { saw.advance(bowing, 1.0 / F64(frames)) }
+    expect (saw.level > 0.1) == (saw.blade.spot is not none)
+  }
+}
+
 test "a bow that's left behind chokes the note, and one that catches up revives it" {
   var saw = Instrument(:carpenter, s_curve)
   saw.play(bowing, 1.0)
