@@ -1,6 +1,7 @@
 // A saw at one bend: its shape, its sweet spot and its note. The drawing and the sound both come
 // from this one value, which only `Blade.new` can make.
 import ./bend { Bend }
+import ./geometry
 import ./reversal { Reversal }
 import ./saw { Saw }
 import ./shape { link_count, link_length }
@@ -18,10 +19,11 @@ pub type Blade {
 }
   claim @points.size == link_count + 1
   // There's a sweet spot exactly when the blade curves both ways.
-  claim (@spot is not none) == reversal.curves_both_ways(@points)
+  claim (@spot is not none) == geometry.curves_both_ways(@points)
   // It's on the blade, where the one curve gives way to the other.
   claim if @spot is some(spot) {
-    reversal.reverses_at(@points, spot.reversal)
+    geometry.reverses_at(@points, spot.reversal)
+      and geometry.is_centered(@points, spot.reversal)
       and identical(spot.point, spot.reversal.point_on(@points))
   }
 

@@ -3,7 +3,7 @@ import math { tau }
 import ./bend { Bend, approaches }
 import ./blade { Blade, SweetSpot }
 import ./bow { Bow, Slide, is_far }
-import ./reversal { curves_both_ways }
+import ./geometry { curves_both_ways }
 import ./saw { Saw }
 
 // A note that's fading is over at this level, which a full one reaches in its `ring_seconds`.

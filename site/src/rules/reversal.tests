@@ -24,3 +24,13 @@ test "a cubic reverses at its point of inflection, whichever way up it is" {
 test "a straight stretch between two curves reverses at its middle" {
   expect reversal_of([0.0, 0.0, 1.0, 2.0, 3.0, 4.0, 4.0]) == Vector { x: 3.0, y: 2.0 }
 }
+
+test "an S reverses at the same point, whichever way it's turned or walked" (degrees: u16) {
+  direction = Vector.at_angle(F64(degrees).to_radians())
+  points = line(List.filled_by(8, i => (F64(i) - 2.25).powi(3)))
+    .map(point => Vector { x: point.along(direction), y: direction.cross(point) })
+  for walked in [points, points.reversed()] {
+    found = find(walked) else panic("the S has no reversal")
+    expect (found.point_on(walked) - (points[2] * 0.75 + points[3] * 0.25)).length() < 1e-9
+  }
+}
