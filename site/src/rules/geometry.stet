@@ -7,6 +7,7 @@ import ./vector { Vector }
 // line bends there.
 pub spec fn bend_at(points: [Vector], joint: Int) -> F64 {
   opaque
+
   require 1 <= joint < points.size - 1
 
   (a, b, c) = (points[joint - 1], points[joint], points[joint + 1])
@@ -71,4 +72,20 @@ pub spec fn cancel_at(first: F64, second: F64, share: F64) -> Bool {
   if first.abs() <= 1000.0 and second.abs() <= 1000.0 {
     ((1.0 - share) * first + share * second).abs() <= 1e-12 * (first - second).abs()
   }
+}
+
+// The point is on this link, and is `place` from the start of a line whose links are each 1 cm.
+pub spec fn lies_at(points: [Vector], link: Int, point: Vector, place: F64) -> Bool {
+  require 0 <= link < points.size - 1 <= 60
+
+  (start, end, past) = (points[link], points[link + 1], place - 10.0 * F64(link))
+  -1e-9 <= past <= 10.0 + 1e-9
+    and if is_within_a_meter(start) and is_within_a_meter(end) {
+      is_past(start.x, end.x, point.x, past) and is_past(start.y, end.y, point.y, past)
+    }
+}
+
+pub spec fn is_past(start: F64, end: F64, at: F64, past: F64) -> Bool {
+  opaque
+  (10.0 * (at - start) - past * (end - start)).abs() <= 1e-8
 }

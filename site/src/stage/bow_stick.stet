@@ -1,13 +1,12 @@
 // Draws the bow, square to the blade, with its hair on the smooth edge.
-import ../rules/blade { Blade }
+import ../rules/blade { Blade, link_at }
 import ../rules/bow { Bow }
-import ../rules/shape { link_count, link_length }
 import ./picture { coordinates }
 
 pub view BowStick(blade: Blade, bow: Bow) {
-  live link = (bow.place / link_length).floor().to_int_clamped(0, link_count - 1)
+  live link = link_at(bow.place)
   live step = blade.points[@link + 1] - blade.points[@link]
-  live contact = blade.points[@link] + @step * (bow.place / link_length - F64(@link))
+  live contact = blade.point_at(bow.place)
 
   <g class="bow" class.drawn={bow.is_drawn}>
     <g transform="translate({coordinates(@contact)}) rotate({@step.angle().to_degrees()})">
