@@ -31,7 +31,10 @@ pub fn Shelf.save(edit self, saw: Saw, pad: Pad, bend: Bend) -> Bool {
 // Returns the bend that was on the pad.
 pub fn Shelf.clear(edit self, saw: Saw, pad: Pad) -> Bend? {
   claim result == old @get(saw, pad) and @get(saw, pad) is none
+
+  // Every other pad keeps its bend, or stays empty.
   claim every place, saved in old @bends { place == (saw, pad) or @bends.get(place) == saved }
+  claim every place, _ in @bends { (old @bends).has(place) }
 
   @bends.swap_remove((saw, pad))
 }
