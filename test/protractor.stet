@@ -1,5 +1,5 @@
-// Finds a line's reversals from the angles of its links, for the page tests and the sweep. It shares
-// no code with rules/reversal, which it's there to check.
+// Finds a line's reversals from the angles of its links, for the page tests and the sweep. It
+// shares no code with rules/reversal, which it's there to check.
 import ../site/src/rules/vector { Vector }
 
 // Any less of a turn than this, in radians, is rounding.

@@ -9,6 +9,10 @@ pub live shelf = @slot.value
 
 // An empty pad saves the present bend, and a full one returns to its own.
 pub fn press(pad: Pad) {
+  claim if (old @shelf).get(old studio.saw, pad) is some(bend) {
+    studio.aim == bend and studio.saw == old studio.saw
+  }
+
   (saw, aim) = (studio.saw, studio.aim)
   if @shelf.get(saw, pad) is some(bend) {
     studio.bend_to(bend)

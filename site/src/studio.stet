@@ -29,6 +29,8 @@ pub live step = @rehearsal?.step()
 pub live performer = if @step is none { none } else { @rehearsal?.performer }
 
 pub fn bend_to(bend: Bend) {
+  claim @instrument.aim == bend and @instrument.blade.saw == old @instrument.blade.saw
+
   take_over()
   @instrument.aim_at(bend)
 }
@@ -64,6 +66,9 @@ task play {
 }
 
 fn advance(seconds: F64) {
+  // Only the ghost moves the aim by itself.
+  claim (old @rehearsal)?.performer == :ghost or @instrument.aim == old @instrument.aim
+
   if held.is_any_held { take_over() }
   if @rehearsal is some(run) and run.performer == :ghost and run.step() is some(next) {
     @instrument.aim_at(next.bend)

@@ -56,6 +56,19 @@ test "a ringing note slides to a saved bend" {
   expect is_sounding(tab) and text_of(tab, ".note") == "F♯5"
 }
 
+test "a pad takes the saw back from the ghost" {
+  tab = open_tab("/")
+  set_bend(tab, 305, 450)
+  edge = attribute_of(tab, ".edge", "points")
+  tab.press("1")
+  tab.click("Hear Greensleeves")
+  wait(500ms)
+  expect attribute_of(tab, ".edge", "points") != edge
+  tab.press("1")
+  wait(1s)
+  expect attribute_of(tab, ".edge", "points") == edge
+}
+
 test "Undo puts a cleared bend back on its own saw" {
   tab = open_tab("/")
   tab.press("1")

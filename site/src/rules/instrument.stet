@@ -42,6 +42,8 @@ pub type Instrument {
   // Nothing rings in a blade that has no sweet spot.
   claim @blade.spot is not none or @level == 0.0
   claim 0.0 <= @level <= 1.0
+  // The shape and the note follow from the saw and the bend alone, whatever was played before.
+  claim identical(@blade, Blade(@blade.saw, @blade.bend))
 
 pub fn Instrument.new(saw: Saw, bend: Bend) -> Instrument {
   blade = Blade(saw, bend)
@@ -70,7 +72,11 @@ pub fn Instrument.sound(self) -> Sound {
   }
 }
 
-pub fn Instrument.aim_at(edit self, bend: Bend) { @aim = bend }
+pub fn Instrument.aim_at(edit self, bend: Bend) {
+  claim identical(self, Instrument { ..old self, aim: bend })
+
+  @aim = bend
+}
 
 // The hands stay as they are, but the old saw takes its note with it.
 pub fn Instrument.take_up(edit self, saw: Saw) {
