@@ -1,5 +1,7 @@
+import random
 import test_tabs { BrowserTab, css, open_blank_tab, open_tab, wait }
 import ../helpers { attribute_of, choose_saw, is_sounding, set_bend, text_of }
+import ../rules/saw { Saw }
 import ../speaker { Audio }
 
 with test_tabs, Audio = helpers.Muted {}
@@ -102,4 +104,75 @@ test "a stored bend is used only if it's within the settings' limits" {
   )
   tab.visit("/")
   expect first_pads(tab) == expected
+}
+
+fn aim_of(tab: BrowserTab) -> Text { "{tab.value("Dip")} {tab.value("Curl")}" }
+
+fn aim_at(tab: BrowserTab, bend: Bend) {
+  tab.type("Dip", "{bend.dip}")
+  tab.type("Curl", "{bend.curl}")
+}
+
+test "every pad of every saw keeps a bend of its own through a reload" {
+  set_time_limit(120s)
+  tab = open_tab("/")
+  for saw in Saw.all {
+    choose_saw(tab, saw.title)
+    for pad in 1..=8 {
+      aim_at(tab, Bend { dip: -pad, curl: Int(saw) })
+      tab.press("{pad}")
+    }
+  }
+
+  tab.reload()
+  for saw in Saw.all {
+    choose_saw(tab, saw.title)
+    for pad in 1..=8 {
+      tab.click(css(".pads div:nth-of-type({pad}) .pad"))
+      expect aim_of(tab) == "{-pad} {Int(saw)}"
+    }
+  }
+}
+
+type Move = press(Pad) | clear(Pad) | swap_saws | reload
+
+// With two saws and two pads, the moves often meet.
+const moves: List<Move> = [
+  :press(1), :press(1), :press(8), :press(8), :clear(1), :clear(8), :swap_saws, :reload,
+]
+
+// The seeds are fixed, since a page takes minutes to run as many games as would be generated.
+test "two tabs' pads agree with one plain table" {
+  set_time_limit(120s)
+  var dice = random.new(each(1, 2))
+  tabs = [open_tab("/"), open_tab("/")]
+  var saws = [Saw.carpenter, Saw.carpenter], model = Map<(Saw, Int), Bend>()
+  for turn in 0..40 {
+    player = dice.below(2)
+    (tab, saw) = (tabs[player], saws[player])
+    var aim = Bend { dip: turn, curl: 1000 - turn }
+    aim_at(tab, aim)
+    match moves[dice.below(moves.size)] {
+      :press(pad) => {
+        tab.press("{pad}")
+        aim = model.get_or_insert((saw, pad), aim)
+      }
+      :clear(pad) => if model.swap_remove((saw, pad)) is not none { tab.click("Clear pad {pad}") }
+      :swap_saws => {
+        saws[player] = if saw == :carpenter { :needle } else { :carpenter }
+        choose_saw(tab, saws[player].title)
+      }
+      :reload => {
+        tab.reload()
+        saws[player] = :carpenter
+        aim = Bend { dip: 200, curl: 700 }
+      }
+    }
+
+    expect aim_of(tab) == "{aim.dip} {aim.curl}"
+    for i, shown in tabs {
+      full_pads = List.filled_by(8, at => at + 1).filter(pad => model.has((saws[i], pad)))
+      expect shown.texts(css(".pad:not(.vacant) small")) == full_pads.map(pad => "{pad}")
+    }
+  }
 }

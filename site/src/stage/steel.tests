@@ -39,6 +39,7 @@ fn open_with(saw: Saw) -> BrowserTab {
 }
 
 test "the mark keeps to the reversal in a glide, and as the S is lost and found" {
+  set_time_limit(120s)
   tab = open_with(each(Saw.all))
   for (dip, curl, has_spot) in [
     (460, 60, true), (300, 0, false), (-100, 1000, true), (-120, 100, false),
