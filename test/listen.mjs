@@ -18,9 +18,11 @@ function addMeter() {
   AudioNode.prototype.connect = function (target) {
     const meter = new AnalyserNode(this.context, { fftSize: 16384, smoothingTimeConstant: 0 });
     if (target === this.context.destination) connect.call(this, meter);
-    window.loudest = () => {
+    window.audioTime = () => meter.context.currentTime;
+    window.loudest = (fromHertz = 0) => {
       const bins = new Float32Array(meter.frequencyBinCount);
       meter.getFloatFrequencyData(bins);
+      bins.fill(-Infinity, 0, (fromHertz * meter.fftSize) / meter.context.sampleRate);
       const decibels = Math.max(...bins);
       return { decibels, hertz: (bins.indexOf(decibels) * meter.context.sampleRate) / meter.fftSize };
     };
@@ -70,6 +72,7 @@ async function play(send, url) {
       await step();
     }
   }
+  const listenFor = async (seconds) => expectSoon(`audioTime() > ${(await run("audioTime()")) + seconds}`);
 
   await send("Page.enable");
   await send("Page.addScriptToEvaluateOnNewDocument", { source: `(${addMeter})()` });
@@ -82,6 +85,17 @@ async function play(send, url) {
   await strike();
   await run("slide('dip', 305); slide('curl', 450)");
   await expectSoon("document.body.innerText.includes('943.5 Hz') && hears(940, 947)");
+
+  // The echo of a note that died with the S mustn't come back with it. This goes by the audio's own
+  // clock, since an echo would fade by itself if it were waited for.
+  await strike();
+  await listenFor(0.5);
+  await run("slide('curl', 0)");
+  await expectSoon("document.body.innerText.includes('No S')");
+  await run("slide('curl', 700)");
+  await expectSoon("!document.body.innerText.includes('No S')");
+  await listenFor(0.7);
+  assert(await run("loudest(650).decibels < -100"), "A dead note's echo came back");
 
   await run("slide('curl', 0)");
   await key("keyDown", " ", "Space");
