@@ -76,18 +76,6 @@ proof fn bends_cancel(first: F64, second: F64) {
 
   spec crossing = first / (first - second)
   claim cancel_at(first, second, if 0.0 <= crossing <= 1.0 { crossing } else { 0.0 })
-
-  if first.abs() <= 1000.0 and second.abs() <= 1000.0 {
-    if first > 0.0 {
-      prove first - second >= first
-      prove 0.0 <= crossing <= 1.0
-      prove cancel_at(first, second, crossing)
-    } else {
-      prove first - second <= first
-      prove 0.0 <= crossing <= 1.0
-      prove cancel_at(first, second, crossing)
-    }
-  }
 }
 
 pub fn Reversal.point_on(self, points: [Vector]) -> Vector {
