@@ -43,6 +43,14 @@ test "a slack S can be bowed at its spot, but not from either end of the blade" 
   expect saw.level == 0.0 and saw.sound().scrape == 1.0
 }
 
+test "a note that rings for 0.4 s isn't kept alive by a bow at the far end" {
+  var saw = Instrument(:carpenter, Bend { dip: -110, curl: 420 })
+  saw.play(Hands { slide: :toward_tip }, 3.0)
+  saw.strike()
+  saw.play(Hands { is_bowing: each(false, true) }, 0.5)
+  expect saw.level == 0.0
+}
+
 test "the bow stops at each end of the blade" {
   var saw = Instrument(:carpenter, s_curve)
   saw.play(Hands { slide: :toward_tip }, 3.0)
