@@ -124,6 +124,11 @@ pub fn Instrument.advance(edit self, hands: Hands, seconds: F64) {
     hands.is_bowing and @blade.spot is some(spot) and not is_far(@bow, spot)
   }
 
+  // Nor can anything else keep a note alive for longer than its spot rings.
+  claim if @blade.spot is some(spot) and (not hands.is_bowing or is_far(@bow, spot)) {
+    dies_away(old @level, @level, seconds / spot.tone.ring_seconds)
+  }
+
   @hand = @hand.toward(@aim, (100.0 * easing(seconds, glide_seconds)).to_int_clamped(1, 100))
   @seconds_trembling = if hands.is_trembling { @seconds_trembling + seconds } else { 0.0 }
   shake = tremble_depth(@hand) * (tau * tremble_hertz * @seconds_trembling).sin()
@@ -135,6 +140,12 @@ pub fn Instrument.advance(edit self, hands: Hands, seconds: F64) {
 
   if @blade.spot is some(spot) { @level = level_after(@level, spot, @bow, seconds) }
   @seconds_alive = if @level > 0.0 { @seconds_alive + seconds } else { 0.0 }
+}
+
+// A note that's dying falls to a hundredth or less in each of its `rings`.
+spec fn dies_away(from: F64, to: F64, rings: F64) -> Bool {
+  opaque
+  to == 0.0 or to <= from * F64(0.01).pow(rings).clamp(0.0, 1.0)
 }
 
 // How far a trembling knee shakes the dip. Low notes lie closer together, so they get less.
@@ -158,6 +169,9 @@ fn level_after(level: F64, spot: SweetSpot, bow: Bow, seconds: F64) -> F64 {
   proved require 0.0 <= level <= 1.0
   claim 0.0 <= result <= 1.0
   claim if result > level { bow.is_drawn and not is_far(bow, spot) }
+  claim if not bow.is_drawn or is_far(bow, spot) {
+    dies_away(level, result, seconds / spot.tone.ring_seconds)
+  }
 
   next = if bow.is_drawn {
     goal = bow.bite(spot) * min(spot.tone.ring_seconds / clear_ring_seconds, 1.0)
