@@ -173,12 +173,15 @@ fn level_after(level: F64, spot: SweetSpot, bow: Bow, seconds: F64) -> F64 {
     dies_away(level, result, seconds / spot.tone.ring_seconds)
   }
 
+  faded = level * faintest.pow(seconds / spot.tone.ring_seconds).clamp(0.0, 1.0)
   next = if bow.is_drawn {
     goal = bow.bite(spot) * min(spot.tone.ring_seconds / clear_ring_seconds, 1.0)
-    level
-      + (goal - level) * easing(seconds, if goal > level { swell_seconds } else { choke_seconds })
+    lag = if goal > level { swell_seconds } else { choke_seconds }
+
+    // What the bow can't hold up still fades at least as fast as it would by itself.
+    min(level + (goal - level) * easing(seconds, lag), max(faded, goal))
   } else {
-    level * faintest.pow(seconds / spot.tone.ring_seconds).clamp(0.0, 1.0)
+    faded
   }
 
   if next >= min(level, faintest) { min(next, 1.0) } else { 0.0 }
