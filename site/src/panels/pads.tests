@@ -94,6 +94,25 @@ test "Undo doesn't replace a bend that another tab has saved since" {
   expect tab.is_visible("Pad 1 has a newer bend, which was kept.")
 }
 
+// The presses are too far apart for the page to drop the second as part of a double click.
+fn press_twice(tab: BrowserTab) {
+  for _ in 0..2 {
+    tab.pointer_down()
+    tab.pointer_up()
+    wait(700ms)
+  }
+}
+
+test "a player who hits a pad's × by mistake, and tries again, can still undo it" {
+  tab = open_tab("/")
+  tab.press("1")
+  set_bend(tab, 305, 450)
+  tab.point_at("Clear pad 1", 12.0, 12.0)
+  press_twice(tab)
+  tab.click("Undo")
+  expect first_pads(tab) == "F♯5, Save, Save"
+}
+
 test "a stored bend is used only if it's within the settings' limits" {
   (dip, expected) = each((200, "F♯5, Save, Save"), (9000, "Save, Save, Save"))
   tab = open_blank_tab()
