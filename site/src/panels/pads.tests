@@ -113,6 +113,25 @@ test "a player who hits a pad's × by mistake, and tries again, can still undo i
   expect first_pads(tab) == "F♯5, Save, Save"
 }
 
+test "no place on a pad loses its bend by being pressed twice" {
+  set_time_limit(120s)
+  tab = open_tab("/")
+  tab.set_frame_rate(4)
+  tab.resize(each(1280, 360), 1400)
+  tab.press("1")
+  pad = tab.bounding_box("Pad 1: F♯5")
+  for across in [0.1, 0.5, 0.75, 0.9] {
+    for down in [0.15, 0.4, 0.85] {
+      aim_at(tab, Bend { dip: 305, curl: 450 })
+      tab.point_at(css(".pads div:first-of-type"), across * pad.width, down * pad.height)
+      press_twice(tab)
+      if tab.is_visible("Undo") { tab.click("Undo") }
+      tab.press("1")
+      expect aim_of(tab) == "200 700"
+    }
+  }
+}
+
 test "a stored bend is used only if it's within the settings' limits" {
   (dip, expected) = each((200, "F♯5, Save, Save"), (9000, "Save, Save, Save"))
   tab = open_blank_tab()
