@@ -20,3 +20,4 @@ div { position: relative }
 }
 
 .clear:hover { background: none; color: var(--lamp) }
+.clear:disabled { color: var(--line); opacity: 1; cursor: default }

@@ -29,9 +29,18 @@ view PadButtons(pad: Pad, bend: Bend?) {
       <small>"{pad}"</small>
       <span>{@note else "Save"}</span>
     </button>
-    if bend is not none {
-      <button class="clear" aria-label="Clear pad {pad}" on.click={saved.clear(pad)}>"×"</button>
-    }
+
+    // This stays on an empty pad, or a second press on it would save there and spoil the Undo.
+    // The key replaces it, so that its focus goes to the pads and isn't dropped.
+    <button
+      key={bend is none}
+      class="clear"
+      aria-label="Clear pad {pad}"
+      disabled={bend is none}
+      on.click={saved.clear(pad)}
+    >
+      "×"
+    </button>
   </div>
 }
 

@@ -132,6 +132,13 @@ test "no place on a pad loses its bend by being pressed twice" {
   }
 }
 
+test "clearing a pad by the keyboard leaves the focus with the pads" {
+  tab = open_tab("/")
+  tab.press("1")
+  tab.press_in("Clear pad 1", "enter")
+  expect tab.is_disabled("Clear pad 1") and tab.is_focused(css(".pads"))
+}
+
 test "a stored bend is used only if it's within the settings' limits" {
   (dip, expected) = each((200, "F♯5, Save, Save"), (9000, "Save, Save, Save"))
   tab = open_blank_tab()
