@@ -61,18 +61,20 @@ export const url = `http://127.0.0.1:${server.address().port}/`;
 const profile = fs.mkdtempSync(path.join(os.tmpdir(), "singing-saw-"));
 process.on("exit", () => fs.rmSync(profile, { recursive: true, force: true, maxRetries: 10 }));
 
-// Starts the browser, gives `steps` the controls of a blank tab, and then closes it.
-export async function inChromium(steps) {
+// Starts the browser, gives `steps` the controls of a blank tab, and then closes it, or with
+// `crashes`, kills its process group. A later call in the same script finds what it left on the disk.
+export async function inChromium(steps, { crashes = false } = {}) {
   const flags = ["--headless", "--mute-audio", "--remote-debugging-pipe", `--user-data-dir=${profile}`];
   if (process.getuid?.() === 0) flags.push("--no-sandbox");
   const stdio = ["ignore", "ignore", "ignore", "pipe", "pipe"];
-  const browser = spawn(chromium, flags, { stdio, timeout: 4 * patienceMs });
+  const browser = spawn(chromium, flags, { stdio, detached: crashes, timeout: 4 * patienceMs });
   const closed = once(browser, "close");
   const send = await openTab(browser);
   try {
     await steps(controlsOf(send));
   } finally {
-    send("Browser.close");
+    if (crashes) process.kill(-browser.pid, "SIGKILL");
+    else send("Browser.close");
     await closed;
   }
 }
