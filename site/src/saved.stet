@@ -4,7 +4,10 @@ import widgets/toasts
 import ./rules/shelf { Pad, Shelf }
 import ./studio
 
-live slot = storage.slot("bends", Shelf())
+// Only `:unsent` outlasts a crash. Earlier versions of the page kept the shelf in `:local`, and that
+// one stands in until the first change.
+live earlier_slot = storage.slot("bends", Shelf(), area: :local)
+live slot = storage.slot("bends", @earlier_slot.value, area: :unsent)
 pub live shelf = @slot.value
 
 // An empty pad saves the present bend, and a full one returns to its own.

@@ -1,5 +1,5 @@
 import random
-import test_tabs { BrowserTab, css, open_blank_tab, open_tab, wait }
+import test_tabs { BrowserTab, TabStorageArea, css, open_blank_tab, open_tab, wait }
 import ../helpers { attribute_of, choose_saw, is_sounding, set_bend, text_of }
 import ../rules/saw { Saw }
 import ../speaker { Audio }
@@ -141,14 +141,27 @@ test "clearing a pad by the keyboard leaves the focus with the pads" {
 
 test "a stored bend is used only if it's within the settings' limits" {
   (dip, expected) = each((200, "F♯5, Save, Save"), (9000, "Save, Save, Save"))
-  tab = open_blank_tab()
+  tab = open_tab("/")
   tab.store(
-    :local,
+    each(TabStorageArea.local, TabStorageArea.unsent),
     "bends",
     `{"bends":[[["carpenter",1],{"dip":DIP,"curl":700}]]}`.replace("DIP", "{dip}"),
   )
-  tab.visit("/")
+  tab.reload()
   expect first_pads(tab) == expected
+}
+
+test "the bends that an earlier version saved are kept, and stay cleared once they're cleared" {
+  tab = open_blank_tab()
+  tab.store(:local, "bends", `{"bends":[[["carpenter",1],{"dip":305,"curl":450}]]}`)
+  tab.visit("/")
+  tab.press("2")
+  tab.reload()
+  expect first_pads(tab) == "A♯5 +21, F♯5, Save"
+  tab.click("Clear pad 1")
+  tab.click("Clear pad 2")
+  tab.reload()
+  expect first_pads(tab) == "Save, Save, Save"
 }
 
 fn aim_of(tab: BrowserTab) -> Text { "{tab.value("Dip")} {tab.value("Curl")}" }
