@@ -151,6 +151,17 @@ test "a stored bend is used only if it's within the settings' limits" {
   expect first_pads(tab) == expected
 }
 
+test "the page says so if the saved bends can't be read, until a new one is saved" {
+  area = each(TabStorageArea.local, TabStorageArea.unsent)
+  tab = open_tab("/")
+  expect tab.count(css(".pads .warning")) == 0
+  tab.store(area, "bends", each(`{"bends":[[["carp`, `{"bends":[[["bow",1],{"dip":0,"curl":9}]]}`))
+  tab.reload()
+  expect tab.has_text(css(".pads .warning"), "Your saved bends couldn't be read.")
+  tab.press("1")
+  expect tab.count(css(".pads .warning")) == 0 and first_pads(tab) == "F♯5, Save, Save"
+}
+
 test "the bends that an earlier version saved are kept, and stay cleared once they're cleared" {
   tab = open_blank_tab()
   tab.store(:local, "bends", `{"bends":[[["carpenter",1],{"dip":305,"curl":450}]]}`)
