@@ -9,6 +9,7 @@ import ./studio
 live earlier_slot = storage.slot("bends", Shelf(), area: :local)
 live slot = storage.slot("bends", @earlier_slot.value, area: :unsent)
 pub live shelf = @slot.value
+pub live is_unreadable = @slot.is_unreadable or (@slot.found is none and @earlier_slot.is_unreadable)
 
 // An empty pad saves the present bend, and a full one returns to its own.
 pub fn press(pad: Pad) {

@@ -1,5 +1,5 @@
 .pads { display: grid; grid-template-columns: repeat(4, minmax(0, 1fr)); gap: 0.4rem; outline: none }
-h2 { grid-column: 1 / -1 }
+h2, .warning { grid-column: 1 / -1 }
 div { position: relative }
 
 .pad { width: 100%; height: 3rem; padding: 1rem 0 0; font-size: 0.82rem }

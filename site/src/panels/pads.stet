@@ -12,6 +12,11 @@ pub view Pads() {
     for pad in 1..=pad_count {
       <PadButtons pad={pad} bend={saved.shelf.get(studio.saw, pad)}/>
     }
+    if saved.is_unreadable {
+      <p role="alert" class="warning">
+        "Your saved bends couldn't be read. Saving one starts a new set."
+      </p>
+    }
   </section>
 }
 
