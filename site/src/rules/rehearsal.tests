@@ -29,6 +29,22 @@ test "each silence after the first note is one break" {
   expect run.breaks == 1
 }
 
+fn Rehearsal.play(edit self, edit saw: Instrument, hands: Hands, seconds: F64) {
+  for _ in 0..(seconds * 250.0).round().to_int_clamped() {
+    saw.advance(hands, 0.004)
+    @advance(saw.sound(), 0.004)
+  }
+}
+
+test "a tremble at the edge of the bow's reach is one break, and not one for each shake" {
+  var run = Rehearsal(:greensleeves, :carpenter, :player)
+  var saw = Instrument(:carpenter, run.steps[0].bend)
+  run.play(edit saw, Hands { is_bowing: true }, 1.0)
+  run.play(edit saw, Hands { slide: :toward_tip }, 0.344)
+  run.play(edit saw, Hands { is_bowing: true, is_trembling: true }, 5.0)
+  expect run.breaks == 1
+}
+
 test "the ghost plays every tune on every saw in tune, and keeps the note alive" {
   saw = each(Saw.all)
   var run = Rehearsal(each(Tune.all), saw, :ghost)
