@@ -29,6 +29,31 @@ test "each silence after the first note is one break" {
   expect run.breaks == 1
 }
 
+table Loudness | level: F64 {
+  silent       | 0.0
+  faint        | 0.005
+  soft         | 0.06
+  full         | 1.0
+}
+
+test "there's a break for each clear note that dies, whatever faint ones come between" (
+  moments: List<Loudness>,
+) {
+  var run = Rehearsal(:greensleeves, :carpenter, :player)
+  run.sing(0.3)
+  var heard = "note"
+  for loudness in moments {
+    run.sing(0.1, off: 1.0, level: loudness.level)
+    heard.add(match loudness {
+      :silent => " "
+      :faint => ""
+      :soft | :full => "note"
+    })
+  }
+
+  expect run.breaks == heard.words().list().size - (if heard.ends_with(" ") { 0 } else { 1 })
+}
+
 fn Rehearsal.play(edit self, edit saw: Instrument, hands: Hands, seconds: F64) {
   for _ in 0..(seconds * 250.0).round().to_int_clamped() {
     saw.advance(hands, 0.004)
