@@ -15,7 +15,7 @@ const tremble_delay_seconds = 0.35
 
 pub type Performer = ghost | player
 
-// `at` counts the notes that are done, and `breaks` the times that the saw has fallen silent.
+// `at` counts the notes that are done, and `breaks` the times that a clear note has died away.
 pub type Rehearsal {
   pub readonly tune: Tune,
   pub readonly performer: Performer,
@@ -23,7 +23,7 @@ pub type Rehearsal {
   pub readonly at: Int = 0,
   pub readonly breaks: Int = 0,
   seconds_on_note: F64 = 0.0,
-  was_sounding: Bool = false,
+  has_rung_clear: Bool = false,
 }
 
 pub fn Rehearsal.new(tune: Tune, saw: Saw, performer: Performer) -> Rehearsal {
@@ -43,9 +43,9 @@ pub fn Rehearsal.ghost_hands(self) -> Hands {
 
 pub fn Rehearsal.advance(edit self, heard: Sound, seconds: F64) {
   step = @step() else return
-  is_sounding = heard.singing is some(singing) and singing.level > 0.0
-  if @at > 0 and @was_sounding and not is_sounding { @breaks += 1 }
-  @was_sounding = is_sounding
+  level = heard.singing?.level else 0.0
+  if @at > 0 and @has_rung_clear and level == 0.0 { @breaks += 1 }
+  @has_rung_clear = level >= clear_level or (@has_rung_clear and level > 0.0)
 
   (is_on_note, needed) = match @performer {
     :ghost => (true, step.seconds)
