@@ -1,20 +1,23 @@
 // Keeps the shelf of saved bends in the browser.
 import storage
 import widgets/toasts
+import ./rules/rehearsal { is_ghost_playing }
 import ./rules/shelf { Pad, Shelf }
 import ./studio
 
-// Only `:unsent` outlasts a crash. Earlier versions of the page kept the shelf in `:local`, and that
-// one stands in until the first change.
+// Only `:unsent` outlasts a crash. Earlier versions of the page kept the shelf in `:local`, and
+// that one stands in until the first change.
 live earlier_slot = storage.slot("bends", Shelf(), area: :local)
 live slot = storage.slot("bends", @earlier_slot.value, area: :unsent)
 pub live shelf = @slot.value
-pub live is_unreadable = @slot.is_unreadable or (@slot.found is none and @earlier_slot.is_unreadable)
+
+pub live is_unreadable =
+  @slot.is_unreadable or (@slot.found is none and @earlier_slot.is_unreadable)
 
 // An empty pad saves the present bend, and a full one returns to its own.
 pub fn press(pad: Pad) {
   claim if (old @shelf).get(old studio.saw, pad) is some(bend) {
-    studio.aim == bend and studio.saw == old studio.saw
+    studio.aim == bend and studio.saw == old studio.saw and not is_ghost_playing(studio.rehearsal)
   }
 
   (saw, aim) = (studio.saw, studio.aim)

@@ -2,7 +2,7 @@
 import ./held
 import ./rules/bend { Bend }
 import ./rules/instrument { Instrument }
-import ./rules/rehearsal { Performer, Rehearsal }
+import ./rules/rehearsal { Performer, Rehearsal, is_ghost_playing }
 import ./rules/saw { Saw }
 import ./rules/tuning
 import ./rules/tunes { Tune }
@@ -30,6 +30,7 @@ pub live performer = if @step is none { none } else { @rehearsal?.performer }
 
 pub fn bend_to(bend: Bend) {
   claim @instrument.aim == bend and @instrument.blade.saw == old @instrument.blade.saw
+  claim not is_ghost_playing(@rehearsal)
 
   take_over()
   @instrument.aim_at(bend)
@@ -66,8 +67,8 @@ task play {
 }
 
 fn advance(seconds: F64) {
-  // Only the ghost moves the aim by itself.
-  claim (old @rehearsal)?.performer == :ghost or @instrument.aim == old @instrument.aim
+  // Only the ghost moves the aim by itself, and only while its tune lasts.
+  claim is_ghost_playing(old @rehearsal) or @instrument.aim == old @instrument.aim
 
   if held.is_any_held { take_over() }
   if @rehearsal is some(run) and run.performer == :ghost and run.step() is some(next) {

@@ -92,6 +92,7 @@ pub fn Instrument.take_up(edit self, saw: Saw) {
 
 // The mallet always finds the sweet spot, if there is one.
 pub fn Instrument.strike(edit self) {
+  claim @aim == old @aim and @hand == old @hand and identical(@blade, old @blade)
   claim if curves_both_ways(@blade.points) {
     @level == 1.0 and @strikes != old @strikes and @clanks == old @clanks
   } else {

@@ -33,6 +33,10 @@ pub fn Rehearsal.new(tune: Tune, saw: Saw, performer: Performer) -> Rehearsal {
 // This is none once the tune is over.
 pub fn Rehearsal.step(self) -> Step? { @steps.get(@at) }
 
+pub spec fn is_ghost_playing(rehearsal: Rehearsal?) -> Bool {
+  rehearsal is some(run) and run.performer == :ghost and 0 <= run.at < run.steps.size
+}
+
 pub fn Rehearsal.ghost_hands(self) -> Hands {
   Hands {
     slide: :after_spot,
