@@ -38,6 +38,10 @@ async function play({ send, run, key, press, expectSoon }) {
   await expectSoon("document.body.innerText.includes('742.2 Hz')");
   await key("keyDown", " ", "Space");
   await expectSoon("hears(739, 746)");
+  await run("slide('volume', 0)");
+  await expectSoon("loudest().decibels < -100");
+  await run("slide('volume', 80)");
+  await expectSoon("hears(739, 746)");
   await key("keyUp", " ", "Space");
 
   await strike();
