@@ -27,7 +27,7 @@ pub type Blade {
       and identical(spot.point, spot.reversal.point_on(@points))
   }
   // The place that the bow chases is the point that's drawn, and the note is that of the steel
-  // there.
+  // there. How tight the S is, which the note also depends on, is only tested.
   claim if @spot is some(spot) {
     geometry.lies_at(@points, spot.reversal.link, spot.point, spot.place)
       and any tightness: F64 { identical(spot.tone, Tone.at(@saw, spot.place, tightness)) }
