@@ -51,6 +51,55 @@ test "a second finger is ignored, and an interrupted touch lets go" {
   expect is_knob_at(tab, 480.0, -180.0)
 }
 
+fn millimeters_a_pixel(tab: BrowserTab) -> F64 {
+  box = tab.bounding_box(css(".stage"))
+  max(880.0 / box.width, 715.0 / box.height)
+}
+
+fn point_to(tab: BrowserTab, point: Vector) { tab.point_at(css(".stage"), point.x, point.y) }
+
+// Returns where the knob was taken.
+fn hold_knob(tab: BrowserTab) -> Vector {
+  knob = center_of(tab, ".knob")
+  point_to(tab, knob)
+  tab.pointer_down()
+  knob
+}
+
+test "a pad's bend outlasts a slip of the held knob, and the drag carries on from it" {
+  tab = open_tab("/")
+  set_bend(tab, 300, 800)
+  tab.press("1")
+  (pad_knob, pixel) = (center_of(tab, ".knob"), millimeters_a_pixel(tab))
+  set_bend(tab, 200, 700)
+  start = hold_knob(tab)
+  tab.press("1")
+  for slip in [1.0, -3.0] {
+    point_to(tab, start + Vector { x: slip * pixel })
+    expect text_of(tab, ".figure") == "30.0° | 80.0%"
+  }
+
+  point_to(tab, start + Vector { y: -20.0 * pixel })
+  expect is_knob_at(tab, pad_knob.x, pad_knob.y - 20.0 * pixel)
+  tab.press("1")
+  tab.pointer_up()
+  wait(700ms)
+  expect text_of(tab, ".figure") == "30.0° | 80.0%"
+  expect text_of(tab, ".note, .cents") == "G♯5 | 14 cents flat"
+}
+
+test "E's bend outlasts a slip of the held knob" {
+  tab = open_tab("/")
+  set_bend(tab, 215, 700)
+  expect text_of(tab, ".note, .cents") == "F♯5 | 41 cents sharp"
+  start = hold_knob(tab)
+  tab.press("e")
+  point_to(tab, start + Vector { x: millimeters_a_pixel(tab) })
+  wait(700ms)
+  expect text_of(tab, ".figure") == "19.9° | 70.8%"
+  expect text_of(tab, ".note, .cents") == "F♯5 | in tune"
+}
+
 test "putting the knob on a drawn fret sounds that fret's note, and lights it" {
   tab = open_tab("/")
   for name in ["C5", "G5", "C6"] {
