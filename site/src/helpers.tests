@@ -1,5 +1,6 @@
 // Ways for the page tests to read the page back.
 import test_tabs { BrowserTab, css, wait }
+import ./rules/bend { Bend }
 import ./rules/vector { Vector }
 import ./speaker { Audio }
 
@@ -13,6 +14,12 @@ pub fn set_bend(tab: BrowserTab, dip: Int, curl: Int) {
   tab.type("Dip", "{dip}")
   tab.type("Curl", "{curl}")
   wait(1s)
+}
+
+pub fn shown_bend(tab: BrowserTab) -> Bend {
+  (some(dip), some(curl)) = (tab.value("Dip").to_int(), tab.value("Curl").to_int())
+    else panic("a slider has no number")
+  Bend { dip, curl }
 }
 
 pub fn text_of(tab: BrowserTab, selector: Str) -> Text { tab.texts(css(selector)).join(" | ") }

@@ -1,5 +1,9 @@
+import random
 import test_tabs { BrowserTab, css, open_tab, wait }
-import ../helpers { attribute_of, center_of, hold, number, points_of, set_bend, text_of }
+import ../helpers {
+  shown_bend, attribute_of, center_of, hold, number, points_of, set_bend, text_of,
+}
+import ../rules/lever
 import ../speaker { Audio }
 
 with test_tabs, Audio = helpers.Muted {}
@@ -98,6 +102,55 @@ test "E's bend outlasts a slip of the held knob" {
   wait(700ms)
   expect text_of(tab, ".figure") == "19.9° | 70.8%"
   expect text_of(tab, ".note, .cents") == "F♯5 | in tune"
+}
+
+type Move = slip | pull | full_pad | empty_pad | ease | slider
+
+// The small moves are the likeliest, so that several come between one setting and the next.
+const moves: List<Move> = [:slip, :slip, :slip, :slip, :pull, :full_pad, :empty_pad, :ease, :slider]
+
+// The seeds are fixed, since a page takes minutes to run as many drags as would be generated.
+test "whatever sets the bend in a drag, it stays for 4 pixels and then moves as the pointer has" {
+  set_time_limit(120s)
+  (seed, width, height) = each((1, 1280, 800), (2, 390, 844))
+  var dice = random.new(seed)
+  tab = open_tab("/")
+  tab.set_frame_rate(4)
+  tab.resize(width, height)
+  tab.press("1")
+  pixel = millimeters_a_pixel(tab)
+  var pointer = hold_knob(tab)
+  tab.press("1")
+
+  // `origin` is where the pointer was when the bend was last set, to `bend`.
+  var origin = pointer, bend = shown_bend(tab), has_left = false
+  var next_pad = 2
+  for _ in 0..50 {
+    move = moves[dice.below(moves.size)]
+    match move {
+      :slip | :pull => {
+        pixels = (if move == :slip { 3.0 } else { 12.0 }) * dice.float()
+        pointer += Vector.at_angle(6.3 * dice.float()) * (pixels * pixel)
+        point_to(tab, pointer)
+        if (pointer - origin).length() > 4.0 * pixel { has_left = true }
+      }
+      :empty_pad => if next_pad <= 8 {
+        tab.press("{next_pad}")
+        next_pad += 1
+      }
+      :full_pad => tab.press("1")
+      :ease => tab.press("e")
+      :slider => tab.type("Dip", "{150 + dice.below(100)}")
+    }
+
+    if move is :full_pad | :ease | :slider {
+      (origin, bend, has_left) = (pointer, shown_bend(tab), false)
+    }
+
+    expect has_left or shown_bend(tab) == bend
+    moved = lever.knob_at(:carpenter, shown_bend(tab)) - lever.knob_at(:carpenter, bend)
+    expect not has_left or (moved - (pointer - origin)).length() < 1.0
+  }
 }
 
 test "putting the knob on a drawn fret sounds that fret's note, and lights it" {
