@@ -1,6 +1,7 @@
 // Keeps the shelf of saved bends in the browser.
 import storage
 import widgets/toasts
+import ./rules/grip { is_freshly_pinned }
 import ./rules/rehearsal { is_ghost_playing }
 import ./rules/shelf { Pad, Shelf }
 import ./studio
@@ -18,6 +19,7 @@ pub live is_unreadable =
 pub fn press(pad: Pad) {
   claim if (old @shelf).get(old studio.saw, pad) is some(bend) {
     studio.aim == bend and studio.saw == old studio.saw and not is_ghost_playing(studio.rehearsal)
+      and is_freshly_pinned(studio.grip)
   }
 
   (saw, aim) = (studio.saw, studio.aim)

@@ -1,7 +1,9 @@
 // The saw that's being played, and the loop that moves it on.
 import ./held
 import ./rules/bend { Bend }
+import ./rules/grip { Grip, Pointer, is_freshly_pinned, is_on_knob, is_slip }
 import ./rules/instrument { Instrument }
+import ./rules/lever
 import ./rules/rehearsal { Performer, Rehearsal, is_ghost_playing }
 import ./rules/saw { Saw }
 import ./rules/tuning
@@ -11,6 +13,7 @@ import ./rules/tunes { Tune }
 const longest_frame_ms = 100.0
 
 var instrument = Instrument(:carpenter, Bend { dip: 200, curl: 700 })
+pub var grip: Grip? = none
 
 // A tune that has ended stays here, so that the page can say how it went.
 pub var rehearsal: Rehearsal? = none
@@ -23,17 +26,46 @@ pub live level = @instrument.level
 pub live seconds_alive = @instrument.seconds_alive
 pub live sound = @instrument.sound()
 pub live is_scraping = @sound.scrape > 0.5
+pub live is_knob_held = @grip is not none
 
 // These are none unless a tune is under way.
 pub live step = @rehearsal?.step()
 pub live performer = if @step is none { none } else { @rehearsal?.performer }
 
+// Sets the bend by any means but the knob.
 pub fn bend_to(bend: Bend) {
   claim @instrument.aim == bend and @instrument.blade.saw == old @instrument.blade.saw
-  claim not is_ghost_playing(@rehearsal)
+  claim not is_ghost_playing(@rehearsal) and is_freshly_pinned(@grip)
 
   take_over()
   @instrument.aim_at(bend)
+  if edit @grip is some(grip) { grip.pin_down() }
+}
+
+pub fn grab(pointer: Pointer) {
+  if @grip is not none { return }
+  knob = lever.knob_of(@blade.points)
+  @grip = Grip(pointer, knob)
+  if not is_on_knob(pointer, knob) { drag(pointer) }
+}
+
+pub fn drag(pointer: Pointer) {
+  // A slip of a pinned knob changes nothing that's played, and leaves the pin where it was.
+  claim if old @grip is some(grip) and is_slip(grip, pointer) {
+    identical(@instrument, old @instrument) and identical(@grip?.pin, grip.pin)
+  }
+
+  if edit @grip is some(grip) and grip.pointer.id == pointer.id {
+    bend = grip.follow(pointer, @saw, @aim) else return
+    take_over()
+    @instrument.aim_at(bend)
+  }
+}
+
+pub fn let_go(id: Int) {
+  claim identical(@instrument, old @instrument)
+
+  if @grip?.pointer.id == id { @grip = none }
 }
 
 pub fn tune_up() { bend_to(tuning.tuned(@saw, @aim)) }

@@ -1,4 +1,5 @@
 // The geometry of the picture. Its units are millimeters, and the blade's heel is at the origin.
+import ../rules/grip { Pointer }
 import ../rules/vector { Vector }
 
 pub const left = -180.0
@@ -14,10 +15,12 @@ pub fn coordinates(point: Vector) -> Text { "{point.x.to_fixed(2)},{point.y.to_f
 pub fn polyline(points: [Vector]) -> Text { points.map(coordinates).join(" ") }
 
 // The picture is scaled to fit its element, and centered in it.
-pub fn point_under(event: PointerEvent) -> Vector {
+pub fn pointer_of(event: PointerEvent) -> Pointer {
   scale = max(width / event.width, height / event.height)
-  Vector {
+  point = Vector {
     x: left + width / 2.0 + (event.x - event.width / 2.0) * scale,
     y: top + height / 2.0 + (event.y - event.height / 2.0) * scale,
   }
+
+  Pointer { id: event.id, pixel: Vector { x: event.client_x, y: event.client_y }, point, scale }
 }

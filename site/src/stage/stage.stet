@@ -1,7 +1,5 @@
 // The picture that the player plays on.
-import ../rules/lever
 import ../rules/shape { link_count }
-import ../rules/vector { Vector }
 import ../studio
 import ./bow_stick { BowStick }
 import ./fret_lines { FretLines }
@@ -9,47 +7,17 @@ import ./ghost { Clank, Ghost }
 import ./picture
 import ./steel
 
-// A press this close to the knob takes hold of it without moving it, so the note doesn't jump.
-const grab_distance = 20.0
-
-// The pointer that's holding the knob, and where the knob is from there.
-data Grip { pointer: Int, offset: Vector }
-
-var grip: Grip? = none
-
-fn grab(event: PointerEvent) {
-  if event.button != 0 or @grip is not none { return }
-  offset = lever.knob_of(studio.blade.points) - picture.point_under(event)
-  if offset.length() <= grab_distance {
-    @grip = Grip { pointer: event.id, offset }
-  } else {
-    @grip = Grip { pointer: event.id, offset: Vector {} }
-    drag(event)
-  }
-}
-
-fn drag(event: PointerEvent) {
-  if @grip is some(grip) and grip.pointer == event.id {
-    goal = picture.point_under(event) + grip.offset
-    studio.bend_to(lever.reach(studio.saw, studio.aim, goal))
-  }
-}
-
-fn let_go(event: PointerEvent) {
-  if @grip?.pointer == event.id { @grip = none }
-}
-
 pub view Stage() {
   <svg
     class="stage"
     viewBox="{picture.left} {picture.top} {picture.width} {picture.height}"
     role="img"
     aria-label="The saw"
-    class.held={@grip is not none}
-    on.pointerdown={grab(event)}
-    on.pointermove={drag(event)}
-    on.pointerup={let_go(event)}
-    on.pointercancel={let_go(event)}
+    class.held={studio.is_knob_held}
+    on.pointerdown={if event.button == 0 { studio.grab(picture.pointer_of(event)) }}
+    on.pointermove={studio.drag(picture.pointer_of(event))}
+    on.pointerup={studio.let_go(event.id)}
+    on.pointercancel={studio.let_go(event.id)}
   >
     <defs>
       <radialGradient id="glow">
@@ -64,7 +32,7 @@ pub view Stage() {
       wanted={studio.step?.note}
     />
     <steel.Handsaw blade={studio.blade}/>
-    <steel.Lever blade={studio.blade} is_held={@grip is not none}/>
+    <steel.Lever blade={studio.blade} is_held={studio.is_knob_held}/>
     if studio.blade.spot is some(spot) {
       <steel.Spot saw={studio.saw} spot={spot} is_named={not studio.bow.is_drawn}/>
     }

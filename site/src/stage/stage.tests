@@ -4,6 +4,7 @@ import ../helpers {
   shown_bend, attribute_of, center_of, hold, number, points_of, set_bend, text_of,
 }
 import ../rules/lever
+import ../rules/vector { Vector }
 import ../speaker { Audio }
 
 with test_tabs, Audio = helpers.Muted {}
@@ -112,7 +113,9 @@ const moves: List<Move> = [:slip, :slip, :slip, :slip, :pull, :full_pad, :empty_
 // The seeds are fixed, since a page takes minutes to run as many drags as would be generated.
 test "whatever sets the bend in a drag, it stays for 4 pixels and then moves as the pointer has" {
   set_time_limit(120s)
-  (seed, width, height) = each((1, 1280, 800), (2, 390, 844))
+
+  // The narrow window is tall, so that going to a slider doesn't scroll the saw away.
+  (seed, width, height) = each((1, 1280, 800), (2, 390, 1500))
   var dice = random.new(seed)
   tab = open_tab("/")
   tab.set_frame_rate(4)
