@@ -1,6 +1,6 @@
 // What's on the screen, in windows of different sizes.
 import test_tabs { BoundingBox, BrowserTab, css, open_tab, wait }
-import ./helpers { center_of, is_sounding, text_of }
+import ./helpers { center_of, is_sounding, set_bend, text_of }
 import ./rules/vector { Vector }
 import ./speaker { Audio }
 
@@ -33,4 +33,72 @@ test "on a phone that's held sideways, two fingers can play with no scrolling" {
   expect (center_of(tab, ".knob") - Vector { x: 540.0 }).length() < 4.0
   expect is_sounding(tab) and tab.has_text(css(".advice"), "It sings")
   expect text_of(tab, ".note") == "G5" and is_within(tab.bounding_box(css(".note")), width, height)
+}
+
+// The stage's box holds all of the saw and its frets.
+const parts =
+  ".stage, .rehearsal p, .rehearsal li, .note, .cents, .readout dl, .advice, .keys button"
+
+fn expect_all_in_view(tab: BrowserTab, width: Int, height: Int) {
+  boxes = tab.bounding_boxes(css(parts))
+  for i, box in boxes {
+    expect is_within(box, width, height)
+    expect not boxes[..i].any(other => other.overlaps(box))
+  }
+
+  drawn = tab.bounding_boxes(css(".handle, .edge, .teeth, .reach, .fret-name"))
+  expect drawn.all(box => is_within(box, width, height))
+}
+
+test "a low window shows all that's played with, none on another, and its keys stay still" {
+  set_time_limit(120s)
+  (width, height) = each((844, 390), (667, 375), (568, 320), (750, 330), (932, 430), (1280, 450))
+  tab = open_tab("/")
+  tab.set_frame_rate(4)
+  tab.resize(width, height)
+  expect_all_in_view(tab, width, height)
+  expect not tab.overflows_horizontally(css("html"))
+  keys = tab.bounding_boxes(css(".keys button"))
+  expect keys.size == 5
+  for start in ["Hear Amazing Grace", "Try Amazing Grace"] {
+    tab.click(start)
+    wait(1s)
+    expect_all_in_view(tab, width, height)
+    expect tab.bounding_boxes(css(".keys button")) == keys
+  }
+
+  // This has the longest advice.
+  set_bend(tab, -120, 100)
+  tab.click("Try Swan Lake")
+  expect_all_in_view(tab, width, height)
+  expect tab.bounding_boxes(css(".keys button")) == keys
+}
+
+// These put the mark at its lowest, at its highest, and near the heel.
+const far_bends = [(460, 40), (-120, 1000), (-110, 420)]
+
+test "at every size of window, the mark is in view and nothing covers it" {
+  set_time_limit(120s)
+  tab = open_tab("/")
+  tab.set_frame_rate(4)
+  for i, (dip, curl) in far_bends {
+    set_bend(tab, dip, curl)
+    tab.press("{i + 1}")
+  }
+
+  tab.click("Try Amazing Grace")
+
+  // The sizes are on each side of those where the layout changes.
+  width = each(280, 543, 544, 959, 960, 2560)
+  for pad in 1..=far_bends.size {
+    tab.press("{pad}")
+    wait(2s)
+    for height in [200, 320, 479, 480, 575, 576, 1400] {
+      tab.resize(width, height)
+      mark = tab.bounding_box(css(".spot .mark"))
+      expect is_within(mark, width, height)
+      covers = tab.bounding_boxes(css("h1, .rehearsal *, .readout p *, .readout dl *, .controls *"))
+      expect not covers.any(box => box.overlaps(mark))
+    }
+  }
 }
