@@ -73,3 +73,25 @@ dialog, .toast { border-color: var(--line); background: #121936 }
   h1 { font-size: 1.7rem }
   aside { grid-template-columns: repeat(auto-fit, minmax(17rem, 1fr)); align-items: start; border: 0 }
 }
+
+/* A window that's both narrow and low has to scroll, so the saw comes first. */
+@media (width < 34rem) and (height < 30rem) {
+  .stage { order: -1 }
+  .readout { margin-top: 0 }
+}
+
+/* In a low window, such as a phone that's held sideways, the saw has the whole height, and the rest
+   stands beside it. That leaves one thumb for the keys and one for the knob. */
+@media (width >= 34rem) and (height < 30rem) {
+  .scene { display: grid; grid-template: auto 1fr auto / clamp(16.5rem, 38%, 24rem) minmax(0, 1fr); min-height: 100svh }
+  .stage { grid-area: 1 / 2 / -1; max-height: 100svh }
+  .scene > header { place-self: start stretch; min-height: 0; margin: 0.4rem 0 0 0.75rem }
+  .readout { grid-area: 2 / 1; place-self: center stretch; margin: 0 0 0 0.75rem }
+  h1 { margin: 0; font-size: 1.15rem }
+  .tagline, header .warning { font-size: 0.8rem }
+  header .warning { top: 0; left: 100%; width: 11rem; margin: 0 0.5rem }
+}
+
+@media (width >= 60rem) and (height < 30rem) {
+  main { height: max(100dvh, 20rem) }
+}

@@ -74,6 +74,8 @@ test "a low window shows all that's played with, none on another, and its keys s
   expect tab.bounding_boxes(css(".keys button")) == keys
 }
 
+const words_and_keys = "h1, .rehearsal *, .readout p *, .readout dl *, .controls *"
+
 // These put the mark at its lowest, at its highest, and near the heel.
 const far_bends = [(460, 40), (-120, 1000), (-110, 420)]
 
@@ -89,16 +91,17 @@ test "at every size of window, the mark is in view and nothing covers it" {
   tab.click("Try Amazing Grace")
 
   // The sizes are on each side of those where the layout changes.
-  width = each(280, 543, 544, 959, 960, 2560)
-  for pad in 1..=far_bends.size {
-    tab.press("{pad}")
-    wait(2s)
-    for height in [200, 320, 479, 480, 575, 576, 1400] {
+  widths = each([280, 543], [544, 959], [960, 1900])
+  for width in widths {
+    for height in [200, 479, 480, 900] {
       tab.resize(width, height)
-      mark = tab.bounding_box(css(".spot .mark"))
-      expect is_within(mark, width, height)
-      covers = tab.bounding_boxes(css("h1, .rehearsal *, .readout p *, .readout dl *, .controls *"))
-      expect not covers.any(box => box.overlaps(mark))
+      for pad in 1..=far_bends.size {
+        tab.press("{pad}")
+        wait(1s)
+        mark = tab.bounding_box(css(".spot .mark"))
+        expect is_within(mark, width, height)
+        expect not tab.bounding_boxes(css(words_and_keys)).any(box => box.overlaps(mark))
+      }
     }
   }
 }

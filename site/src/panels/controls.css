@@ -31,3 +31,11 @@ button[aria-pressed="true"], button:active { border-bottom-width: 1px; backgroun
   .advice { min-height: 2.6em; align-content: end; font-size: 1rem }
   button { font-size: 0.72rem }
 }
+
+@media (width >= 34rem) and (height < 30rem) {
+  .controls { gap: 0.3rem; padding: 0 0 0.5rem 0.75rem }
+  .advice { min-height: 2.6em; align-content: end; font-size: 0.85rem; text-align: start }
+  .keys { grid-template-columns: repeat(4, 1fr); gap: 0.3rem }
+  button { height: 2.75rem; font-size: 0.72rem; line-height: 1.2 }
+  button:nth-child(-n + 3) { grid-column: span 2 }
+}

@@ -12,3 +12,10 @@ dd { margin: 0 }
   .note { font-size: 2.75rem }
   dl { grid-template-columns: repeat(4, minmax(0, 5.25rem)) }
 }
+
+@media (width >= 34rem) and (height < 30rem) {
+  .readout { height: 4.5rem; font-size: 0.8rem; line-height: 1.25 }
+  .note { font-size: 2.1rem }
+  p, dl { margin: 0 }
+  dl { grid-template-columns: repeat(4, minmax(0, 5.25rem)) }
+}

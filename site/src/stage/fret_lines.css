@@ -6,7 +6,7 @@
 .fret-name { fill: var(--mist); font-size: 14px; text-anchor: middle; dominant-baseline: central }
 .fret-name.nearest { fill: var(--spirit) }
 
-@media (width < 40rem) {
+@media (width < 40rem) or (height < 30rem) {
   .fret { stroke-width: 2 }
   .fret.nearest, .fret.wanted { stroke-width: 4.5 }
   .fret-name { font-size: 19px }

@@ -16,6 +16,6 @@
 .lever .ring { fill: var(--lamp); fill-opacity: 0.3; stroke: var(--lamp); stroke-width: 2.5 }
 .lever.held .ring { fill-opacity: 0.05 }
 
-@media (width < 40rem) {
+@media (width < 40rem) or (height < 30rem) {
   .spot text { font-size: 26px }
 }
