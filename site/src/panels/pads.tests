@@ -182,6 +182,49 @@ fn aim_at(tab: BrowserTab, bend: Bend) {
   tab.type("Curl", "{bend.curl}")
 }
 
+fn expect_pads_give(tab: BrowserTab, bends: [(Saw, Int, Bend)]) {
+  for (saw, pad, bend) in bends {
+    choose_saw(tab, saw.title)
+    tab.press("{pad}")
+    expect aim_of(tab) == "{bend.dip} {bend.curl}"
+  }
+}
+
+test "a bend that can't be read costs only its own pad" {
+  tab = open_tab("/")
+  kept: List<(Saw, Int, Bend)> = [
+    (Saw.timber, 1, Bend { dip: 111, curl: 555 }),
+    (Saw.carpenter, 1, Bend { dip: 300, curl: 800 }),
+    (Saw.carpenter, 2, Bend { dip: 305, curl: 450 }),
+  ]
+
+  for (saw, pad, bend) in [(Saw.carpenter, 3, Bend { dip: 123, curl: 600 })] + kept {
+    choose_saw(tab, saw.title)
+    aim_at(tab, bend)
+    tab.press("{pad}")
+  }
+
+  stored = tab.stored(:unsent, "bends") else panic("nothing was stored")
+  tab.store(:unsent, "bends", none)
+  tab.store(
+    each(TabStorageArea.unsent, TabStorageArea.local),
+    "bends",
+    stored.replace("123", "9999"),
+  )
+  tab.reload()
+  expect first_pads(tab) == "G♯5 −14, A♯5 +21, Save"
+  expect text_of(tab, ".pads .warning") == "Some of your saved bends couldn't be read."
+  expect_pads_give(tab, kept)
+
+  fourth = Bend { dip: 44, curl: 444 }
+  aim_at(tab, fourth)
+  tab.press("4")
+  expect tab.count(css(".pads .warning")) == 0
+  tab.reload()
+  expect_pads_give(tab, kept + [(Saw.carpenter, 4, fourth)])
+  expect tab.is_visible("Save to pad 3") and tab.count(css(".pads .warning")) == 0
+}
+
 test "every pad of every saw keeps a bend of its own through a reload" {
   set_time_limit(120s)
   tab = open_tab("/")
