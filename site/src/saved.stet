@@ -3,13 +3,13 @@ import storage
 import widgets/toasts
 import ./rules/grip { is_freshly_pinned }
 import ./rules/rehearsal { is_ghost_playing }
-import ./rules/shelf { Pad, Shelf }
+import ./rules/shelf { Pad, Shelf, from_text }
 import ./studio
 
 // Only `:unsent` outlasts a crash. Earlier versions of the page kept the shelf in `:local`, and
 // that one stands in until the first change.
-live earlier_slot = storage.slot("bends", Shelf(), area: :local)
-live slot = storage.slot("bends", @earlier_slot.value, area: :unsent)
+live earlier_slot = storage.slot("bends", Shelf(), from_text: from_text, area: :local)
+live slot = storage.slot("bends", @earlier_slot.value, from_text: from_text, area: :unsent)
 pub live shelf = @slot.value
 
 pub live is_unreadable =

@@ -39,6 +39,6 @@ pub fn Shelf.clear(edit self, saw: Saw, pad: Pad) -> Bend? {
   @bends.swap_remove((saw, pad))
 }
 
-pub proof fn survives_storage(shelf: Shelf) {
-  claim json.try_decode<Shelf>(json.encode(shelf)) == shelf
-}
+pub fn from_text(text: Str) -> Shelf? { json.try_decode<Shelf>(text) }
+
+pub proof fn survives_storage(shelf: Shelf) { claim from_text(json.encode(shelf)) == shelf }
