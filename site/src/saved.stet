@@ -15,6 +15,14 @@ pub live shelf = @slot.value
 pub live is_unreadable =
   @slot.is_unreadable or (@slot.found is none and @earlier_slot.is_unreadable)
 
+// These are never saved to. They read the same texts all or nothing, which shows whether
+// `from_text` had to leave anything out.
+live earlier_whole = storage.slot("bends", Shelf(), area: :local)
+live whole = storage.slot("bends", Shelf(), area: :unsent)
+
+pub live is_damaged =
+  @whole.is_unreadable or (@whole.found is none and @earlier_whole.is_unreadable)
+
 // An empty pad saves the present bend, and a full one returns to its own.
 pub fn press(pad: Pad) {
   claim if (old @shelf).get(old studio.saw, pad) is some(bend) {

@@ -16,6 +16,8 @@ pub view Pads() {
       <p role="alert" class="warning">
         "Your saved bends couldn't be read. Saving one starts a new set."
       </p>
+    } else if saved.is_damaged {
+      <p role="alert" class="warning">"Some of your saved bends couldn't be read."</p>
     }
   </section>
 }

@@ -39,6 +39,44 @@ pub fn Shelf.clear(edit self, saw: Saw, pad: Pad) -> Bend? {
   @bends.swap_remove((saw, pad))
 }
 
-pub fn from_text(text: Str) -> Shelf? { json.try_decode<Shelf>(text) }
+// Reads as many bends as it can, and returns none if the text makes no sense at all.
+pub fn from_text(text: Str) -> Shelf? {
+  if json.try_decode<Shelf>(text) is some(whole) { return whole }
+  rescued = merged(bends_apart(text).filter_map(piece => json.try_decode<Shelf>(piece)))
+  if rescued.bends.is_empty() { none } else { rescued }
+}
+
+// Makes a shelf's text of each part that could be a stored bend, such as
+// `[["tenon",1],{"dip":200,"curl":700}]`. It goes by the brackets alone, since a damaged bend may
+// have left the whole text short of being JSON.
+fn bends_apart(text: Str) -> List<Text> {
+  parts = text.split(']').list()
+  var pieces = List<Text>()
+  for i in 1..parts.size {
+    (_, some(place)) = parts[i - 1].cut_last('[') else continue
+    pieces.push("\{\"bends\":[[[{place}]{parts[i]}]]}")
+  }
+
+  pieces
+}
+
+// If two shelves have the same pad, the first keeps it.
+fn merged(shelves: [Shelf]) -> Shelf {
+  // No pad that was read is left empty, and each has a bend that was stored for it.
+  claim every shelf in shelves {
+    every place, _ in shelf.bends { result.bends.has(place) }
+  }
+
+  claim every place, bend in result.bends {
+    any shelf in shelves { shelf.bends.get(place) == bend }
+  }
+
+  var all = Shelf()
+  for shelf in shelves {
+    for (saw, pad), bend in shelf.bends { _ = all.save(saw, pad, bend) }
+  }
+
+  all
+}
 
 pub proof fn survives_storage(shelf: Shelf) { claim from_text(json.encode(shelf)) == shelf }

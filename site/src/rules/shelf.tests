@@ -34,3 +34,13 @@ test "the bends that can be read all load, whatever is stored among them" (
   spaced = text.replace(",", " ,\n ").replace("[", "[ ").replace("]", " ]")
   expect (from_text(if is_spaced { spaced } else { text }) else Shelf()) == expected
 }
+
+test "a text with no bend to be found in it makes no sense" {
+  expect from_text(each("", "]]", "[[", "null", `{"bends":7}`, `{"bends":[[["carp`)) is none
+}
+
+test "a pad that's stored twice keeps one of its bends, and costs no other pad" {
+  stored = `[["tenon",1],{"dip":1,"curl":1}],[["tenon",2],{"dip":2,"curl":2}]`
+  shelf = try from_text("\{\"bends\":[{stored},{stored}]}")
+  expect shelf.get(:tenon, 1)?.dip == 1 and shelf.get(:tenon, 2)?.dip == 2
+}
