@@ -17,8 +17,8 @@ pub fn set_bend(tab: BrowserTab, dip: Int, curl: Int) {
 }
 
 pub fn shown_bend(tab: BrowserTab) -> Bend {
-  (some(dip), some(curl)) = (tab.value("Dip").to_int(), tab.value("Curl").to_int())
-    else panic("a slider has no number")
+  (some(dip), some(curl)) =
+    (tab.value("Dip").to_int(), tab.value("Curl").to_int()) else panic("a slider has no number")
   Bend { dip, curl }
 }
 

@@ -1,6 +1,7 @@
 // What each key does.
 import widgets/shortcuts { Command }
 import ./held { Control }
+import ./rules/keyboard
 import ./rules/shelf { Pad, pad_count }
 import ./saved
 import ./studio
@@ -29,8 +30,9 @@ table control_for(key: Str) -> Control? {
   else                => none
 }
 
-pub fn press(event: KeyEvent) {
-  if event.ctrl or event.meta or event.alt { return }
+pub fn press(typed: KeyEvent) {
+  if typed.ctrl or typed.meta or typed.alt { return }
+  event = KeyEvent { ..typed, key: keyboard.meant(typed.key, typed.code) }
   if control_for(event.key.lower_ascii()) is some(control) {
     event.prevent_default()
     held.hold(:key(event.code), control)

@@ -26,7 +26,9 @@ pub live is_damaged =
 // An empty pad saves the present bend, and a full one returns to its own.
 pub fn press(pad: Pad) {
   claim if (old @shelf).get(old studio.saw, pad) is some(bend) {
-    studio.aim == bend and studio.saw == old studio.saw and not is_ghost_playing(studio.rehearsal)
+    studio.aim == bend
+      and studio.saw == old studio.saw
+      and not is_ghost_playing(studio.rehearsal)
       and is_freshly_pinned(studio.grip)
   }
 
