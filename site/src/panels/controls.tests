@@ -116,3 +116,10 @@ test "a browser that can't make sound says so, once it's played" {
   tab.press("s")
   expect tab.has_text(css(".warning"), "The sound couldn't start.")
 }
+
+test "keys with Ctrl, Alt or ⌘ are left to the browser" {
+  tab = open_tab("/")
+  modifier = each("ctrl", "alt", "meta")
+  for key in ["s", "1"] { tab.press("{modifier}+{key}") }
+  expect not is_sounding(tab) and tab.is_visible("Save to pad 1")
+}
