@@ -59,6 +59,18 @@ async function play({ send, run, key, press, expectSoon }) {
   await listenFor(0.7);
   assert(await run("loudest(650).decibels < -100"), "A dead note's echo came back");
 
+  // Nor may a note or its echo outlast a look at another tab, however short.
+  await strike();
+  await listenFor(0.5);
+  await run("window.changes = 0; addEventListener('visibilitychange', () => changes++)");
+  const { targetId } = await send("Target.createTarget", { url: "about:blank" });
+  await expectSoon("changes === 1");
+  await send("Target.closeTarget", { targetId });
+  await send("Page.bringToFront");
+  await expectSoon("changes === 2");
+  await listenFor(0.7);
+  assert(await run("loudest().decibels < -100"), "A note outlasted a hidden tab");
+
   await run("slide('curl', 0)");
   await key("keyDown", " ", "Space");
   await expectSoon("loudest().decibels < -100");

@@ -87,6 +87,21 @@ test "leaving the tab lifts the bow" {
   expect not is_bowing(tab)
 }
 
+test "hiding the tab ends the note with no clank, and leaves the bend" {
+  tab = open_tab("/")
+  tab.press("s")
+  wait(1s)
+  tab.hide()
+  wait(2s)
+  tab.show()
+  wait(100ms)
+  expect not is_sounding(tab) and tab.count(css(".clank")) == 0
+  expect text_of(tab, ".figure") == "20.0° | 70.0%"
+  tab.press("s")
+  wait(100ms)
+  expect is_sounding(tab) and text_of(tab, ".note") == "F♯5"
+}
+
 test "the bow stays down until both the key and the pointer let go, even off the button" {
   tab = open_tab("/")
   tab.hover("Hold to bow")

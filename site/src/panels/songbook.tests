@@ -73,3 +73,33 @@ test "a player who follows the amber lines finishes the tune, and is told of any
   for _ in 0..17 { move_to_amber_line(tab) }
   expect tab.is_visible("You played Greensleeves, {ending}.")
 }
+
+test "hiding the tab stops the ghost, and its note" {
+  tab = open_at_low_frame_rate()
+  tab.click("Hear Greensleeves")
+  wait(1s)
+  expect is_sounding(tab)
+  tab.hide()
+  tab.show()
+  expect not is_bowing(tab) and not is_sounding(tab) and tab.count(css(".rehearsal, .clank")) == 0
+}
+
+test "hiding the tab keeps a player's place in a tune, and isn't a break" {
+  set_time_limit(120s)
+  tab = open_at_low_frame_rate()
+  tab.click("Guide my bow")
+  tab.click("Try Greensleeves")
+  tab.key_down("space")
+  for _ in 0..2 { move_to_amber_line(tab) }
+  expect tab.is_visible("Greensleeves: sound the amber line. 16 to go.") and is_sounding(tab)
+  tab.hide()
+  tab.show()
+  wait(1s)
+  expect tab.is_visible("Greensleeves: sound the amber line. 16 to go.") and not is_sounding(tab)
+  expect text_of(tab, ".rehearsal li:first-child") == "G5"
+
+  tab.key_up("space")
+  tab.key_down("space")
+  for _ in 0..16 { move_to_amber_line(tab) }
+  expect tab.is_visible("You played Greensleeves, and the note never died.")
+}
