@@ -1,5 +1,5 @@
 import test_tabs { css, open_tab, wait }
-import ./helpers { center_of, is_bowing, points_of, set_bend, text_of }
+import ./helpers { center_of, is_bowing, is_sounding, points_of, set_bend, text_of }
 import ./rules/vector { Vector }
 import ./speaker { Audio }
 
@@ -60,6 +60,45 @@ test "the help opens and closes, and doesn't leave the bow stuck down" {
   tab.key_up("space")
   tab.click("Back to the saw")
   expect not tab.is_visible("Strike the blade") and not is_bowing(tab)
+}
+
+type Doing = ringing | bowing | scraping | losing_the_s | hearing | trying
+
+test "whatever is being played, a tab that was hidden comes back silent, at the same bend" {
+  set_time_limit(120s)
+  tab = open_tab("/")
+  tab.set_frame_rate(10)
+  away = each(0s, 25s)
+  for doing in Doing.all {
+    set_bend(tab, 200, 700)
+    tab.press("s")
+    match doing {
+      :ringing => {}
+      :bowing => tab.key_down("space")
+      :scraping => for key in ["space", "d", "w"] { tab.key_down(key) }
+      :losing_the_s => tab.type("Curl", "0")
+      :hearing => tab.click("Hear Swan Lake")
+      :trying => tab.click("Try Swan Lake")
+    }
+
+    if doing != :losing_the_s { wait(300ms) }
+    expect is_sounding(tab)
+    settings = text_of(tab, ".figure")
+    tab.hide()
+    wait(away)
+    tab.show()
+    for _ in 0..6 {
+      expect not is_sounding(tab) and tab.count(css(".bow.drawn, .ghost, .clank")) == 0
+      expect text_of(tab, ".figure") == settings
+      wait(100ms)
+    }
+
+    expect tab.count(css(".rehearsal")) == (if doing == :trying { 1 } else { 0 })
+    if doing is :bowing | :scraping { tab.key_up("space") }
+    if doing == :scraping {
+      for key in ["d", "w"] { tab.key_up(key) }
+    }
+  }
 }
 
 test "on a phone, the saw and its keys fit one screen, and two fingers can play it" {
