@@ -60,6 +60,11 @@ task speak {
   loop {
     (latest, gain) = (studio.sound, (F64(@volume) / 100.0).powi(2))
     await voice.run((edit it) => it.tell(latest, gain))
-    _ = await Window.next_frame()
+
+    // A tab that has just been hidden gets no frame in which to tell of its hush.
+    await race(
+      () => { _ = await Window.next_frame() },
+      () => { await until studio.sound.hushes != latest.hushes },
+    )
   }
 }

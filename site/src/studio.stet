@@ -89,6 +89,25 @@ fn take_over() {
   if @performer == :ghost { stop_tune() }
 }
 
+task hush_when_hidden {
+  loop {
+    await Window.wait_for(["visibilitychange"])
+    if not Window.is_visible() { hush() }
+  }
+}
+
+fn hush() {
+  claim @instrument.level == 0.0 and @instrument.clanks == old @instrument.clanks
+  claim @instrument.aim == old @instrument.aim and not is_ghost_playing(@rehearsal)
+  claim if old @rehearsal is some(run) and run.performer == :player {
+    @rehearsal?.at == run.at and @rehearsal?.breaks == run.breaks
+  }
+
+  take_over()
+  @instrument.hush()
+  if edit @rehearsal is some(run) { run.excuse_silence() }
+}
+
 task play {
   var last_frame = await Window.next_frame()
   loop {

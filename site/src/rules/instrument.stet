@@ -23,9 +23,15 @@ pub data Hands { slide: Slide = :still, is_bowing: Bool = false, is_trembling: B
 
 pub data Singing { hertz: F64, level: F64 }
 
-// All that there is to hear. Blows are counted, so that a listener who misses a moment still learns
-// of them.
-pub data Sound { singing: Singing? = none, scrape: F64 = 0.0, strikes: u32 = 0, clanks: u32 = 0 }
+// All that there is to hear. Blows and hushes are counted, so that a listener who misses a moment
+// still learns of them.
+pub data Sound {
+  singing: Singing? = none,
+  scrape: F64 = 0.0,
+  strikes: u32 = 0,
+  clanks: u32 = 0,
+  hushes: u32 = 0,
+}
 
 // The hand glides to the bend that's aimed at, and the blade follows it, with any tremble added.
 pub type Instrument {
@@ -37,6 +43,7 @@ pub type Instrument {
   pub readonly seconds_alive: F64 = 0.0,
   pub readonly strikes: u32 = 0,
   pub readonly clanks: u32 = 0,
+  pub readonly hushes: u32 = 0,
   seconds_trembling: F64 = 0.0,
 }
   // Nothing rings in a blade that has no sweet spot.
@@ -61,9 +68,9 @@ pub fn Instrument.sound(self) -> Sound {
   }
 
   claim @bow.is_drawn or result.scrape == 0.0
-  claim result.strikes == @strikes and result.clanks == @clanks
+  claim result.strikes == @strikes and result.clanks == @clanks and result.hushes == @hushes
 
-  blows = Sound { strikes: @strikes, clanks: @clanks }
+  blows = Sound { strikes: @strikes, clanks: @clanks, hushes: @hushes }
   spot = @blade.spot else return blows
   Sound {
     ..blows,
@@ -103,6 +110,18 @@ pub fn Instrument.strike(edit self) {
   @level = 1.0
   @seconds_alive = 0.0
   @strikes = @strikes +% 1
+}
+
+// Ends the note at once, echo and all, and lifts the bow.
+pub fn Instrument.hush(edit self) {
+  claim @level == 0.0 and not @bow.is_drawn and @hushes != old @hushes
+  claim @aim == old @aim and @hand == old @hand and identical(@blade, old @blade)
+  claim @strikes == old @strikes and @clanks == old @clanks
+
+  @level = 0.0
+  @seconds_alive = 0.0
+  @bow.is_drawn = false
+  @hushes = @hushes +% 1
 }
 
 fn Instrument.clank(edit self) { @clanks = @clanks +% 1 }

@@ -46,6 +46,8 @@ pub fn Rehearsal.ghost_hands(self) -> Hands {
 }
 
 pub fn Rehearsal.advance(edit self, heard: Sound, seconds: F64) {
+  claim old @has_rung_clear or @breaks == old @breaks
+
   step = @step() else return
   level = heard.singing?.level else 0.0
   if @at > 0 and @has_rung_clear and level == 0.0 { @breaks += 1 }
@@ -61,6 +63,13 @@ pub fn Rehearsal.advance(edit self, heard: Sound, seconds: F64) {
     @seconds_on_note -= needed
     @at += 1
   }
+}
+
+// The silence that comes next isn't the player's doing, so it's no break.
+pub fn Rehearsal.excuse_silence(edit self) {
+  claim identical(self, Rehearsal { ..old self, has_rung_clear: false })
+
+  @has_rung_clear = false
 }
 
 fn sounds_like(heard: Sound, note: Int) -> Bool {

@@ -12,7 +12,7 @@ const scrape_modes = [(820.0, 0.0006), (2350.0, 0.0004)]
 // The page reports once a frame, and the voice glides between reports over about this long.
 const glide_seconds = 0.012
 
-// A hidden page stops reporting, and its note mustn't drone on.
+// If the page stops reporting, its note mustn't drone on.
 const patience_seconds = 0.5
 
 // This is long enough for the echo to fade, and then for the hall to empty.
@@ -67,6 +67,8 @@ pub fn Voice.tell(edit self, sound: Sound, volume: F64) {
   if sound.clanks != @told.clanks or (sound.singing is none and @told.singing is not none) {
     @seconds_to_hush = hush_seconds
   }
+
+  if sound.hushes != @told.hushes { @seconds_to_hush = hush_seconds }
 
   // A new note starts on its pitch, and doesn't swoop in from the last one.
   if @now.level < 0.001 and sound.singing is some(singing) { @now.hertz = singing.hertz }

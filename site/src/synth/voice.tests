@@ -82,6 +82,17 @@ test "a note that follows a clank sounds at once, and has an echo of its own" {
   expect peak(voice.record(Sound { ..note(440.0, level: 0.0), clanks: 1 }, 0.3)[9600..]) > 0.001
 }
 
+test "a hush ends the note and its echo, and the next note has an echo of its own" {
+  var voice = Voice(48_000.0)
+  _ = voice.record(note(742.0), 0.5)
+  hushed = Sound { ..note(742.0, level: 0.0), hushes: 1 }
+  heard =
+    voice.record(hushed, 0.01) + voice.record(none, each(0.0, 0.3, 2.0)) + voice.record(hushed, 0.6)
+  expect peak(heard[9600..]) < 1e-6
+  _ = voice.record(Sound { ..note(742.0), hushes: 1 }, 0.5)
+  expect peak(voice.record(hushed, 0.3)[9600..]) > 0.001
+}
+
 test "a scrape can be heard, but is well under a note" {
   var voice = Voice(48_000.0)
   expect peak(voice.record(note(440.0, level: 0.0), 0.2)) < 1e-9
