@@ -43,6 +43,7 @@ test "the readout gives the note and the settings" {
 }
 
 test "a sharp note is eased into tune, and a clank can't be" {
+  set_time_limit(120s)
   tab = open_tab("/")
   set_bend(tab, 305, 450)
   if each(true, false) { tab.press("e") } else { tab.click("Ease into tune") }

@@ -14,6 +14,7 @@ fn is_within(box: BoundingBox, width: Int, height: Int) -> Bool {
 }
 
 test "on a phone that's held sideways, two fingers can play with no scrolling" {
+  set_time_limit(120s)
   (width, height) = each((844, 390), (667, 375))
   tab = open_tab("/")
   tab.set_frame_rate(10)

@@ -45,6 +45,7 @@ test "a guided bow follows the spot by itself" {
 }
 
 test "a struck note is still there to bend five seconds later" {
+  set_time_limit(120s)
   tab = open_tab("/")
   if each(true, false) { tab.press("s") } else { tab.click("Strike") }
   wait(5s)

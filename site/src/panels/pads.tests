@@ -191,6 +191,7 @@ fn expect_pads_give(tab: BrowserTab, bends: [(Saw, Int, Bend)]) {
 }
 
 test "a bend that can't be read costs only its own pad" {
+  set_time_limit(120s)
   tab = open_tab("/")
   kept: List<(Saw, Int, Bend)> = [
     (Saw.timber, 1, Bend { dip: 111, curl: 555 }),

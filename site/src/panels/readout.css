@@ -17,5 +17,6 @@ dd { margin: 0 }
   .readout { height: 4.5rem; font-size: 0.8rem; line-height: 1.25 }
   .note { font-size: 2.1rem }
   p, dl { margin: 0 }
-  dl { grid-template-columns: repeat(4, minmax(0, 5.25rem)) }
+  dl { grid-template-columns: minmax(4.4rem, 1fr) repeat(3, minmax(0, 1fr)); white-space: nowrap }
+  dt { font-size: 0.7rem }
 }

@@ -14,9 +14,13 @@ pub const depth = Vector { x: 0.16, y: -0.52 }
 pub fn coordinates(point: Vector) -> Text { "{point.x.to_fixed(2)},{point.y.to_fixed(2)}" }
 pub fn polyline(points: [Vector]) -> Text { points.map(coordinates).join(" ") }
 
-// The picture is scaled to fit its element, and centered in it.
+// The picture is scaled to fit its element, and centered in it. This is the millimeters to a pixel.
+pub fn scale_in(pixels_wide: F64, pixels_high: F64) -> F64 {
+  max(width / pixels_wide, height / pixels_high)
+}
+
 pub fn pointer_of(event: PointerEvent) -> Pointer {
-  scale = max(width / event.width, height / event.height)
+  scale = scale_in(event.width, event.height)
   point = Vector {
     x: left + width / 2.0 + (event.x - event.width / 2.0) * scale,
     y: top + height / 2.0 + (event.y - event.height / 2.0) * scale,

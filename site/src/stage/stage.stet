@@ -1,13 +1,26 @@
 // The picture that the player plays on.
+import page
 import ../rules/shape { link_count }
 import ../studio
 import ./bow_stick { BowStick }
-import ./fret_lines { FretLines }
+import ./fret_lines { Bright, BrightFrets, DimFrets, FretNames }
 import ./ghost { Clank, Ghost }
 import ./picture
 import ./steel
 
 pub view Stage() {
+  // The millimeters to a pixel, which the lettering has to make up for.
+  var scale = 1.0
+  live bright = Bright { nearest: studio.blade.spot?.tone.note(), wanted: studio.step?.note }
+
+  task measure {
+    await page.watch_rect(".stage", found => {
+      if found is some(box) and box.width > 0.0 and box.height > 0.0 {
+        @scale = picture.scale_in(box.width, box.height)
+      }
+    })
+  }
+
   <svg
     class="stage"
     viewBox="{picture.left} {picture.top} {picture.width} {picture.height}"
@@ -26,15 +39,12 @@ pub view Stage() {
         <stop offset="1" stop-color="#8ff5d8" stop-opacity="0"/>
       </radialGradient>
     </defs>
-    <FretLines
-      saw={studio.saw}
-      nearest={studio.blade.spot?.tone.note()}
-      wanted={studio.step?.note}
-    />
+    <DimFrets saw={studio.saw} bright={@bright}/>
     <steel.Handsaw blade={studio.blade}/>
     <steel.Lever blade={studio.blade} is_held={studio.is_knob_held}/>
+    <BrightFrets saw={studio.saw} bright={@bright}/>
     if studio.blade.spot is some(spot) {
-      <steel.Spot saw={studio.saw} spot={spot} is_named={not studio.bow.is_drawn}/>
+      <steel.Spot saw={studio.saw} spot={spot} scale={@scale} is_named={not studio.bow.is_drawn}/>
     }
     if studio.blade.spot is some(spot) and studio.level > 0.0 {
       middle = spot.point + picture.depth * (studio.saw.width_at(spot.place) / 2.0)
@@ -44,5 +54,11 @@ pub view Stage() {
       <Clank key={studio.sound.clanks} at={studio.blade.points[link_count / 2]}/>
     }
     <BowStick blade={studio.blade} bow={studio.bow}/>
+    <FretNames
+      saw={studio.saw}
+      bright={@bright}
+      scale={@scale}
+      taken={steel.patches_of(studio.blade.spot, @scale)}
+    />
   </svg>
 }

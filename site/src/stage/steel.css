@@ -9,13 +9,9 @@
 
 .spot polyline { stroke: var(--spirit); stroke-width: 2.5 }
 .spot .mark { fill: var(--spirit); stroke: var(--night); stroke-width: 2 }
-.spot text { fill: var(--spirit); font: italic 17px var(--font-heading); text-anchor: end }
+.spot text { fill: var(--spirit); font-family: var(--font-heading); font-style: italic; text-anchor: end }
 
 .lever polyline { fill: none; stroke: #b9763d; stroke-width: 7; stroke-linecap: round; stroke-linejoin: round }
 .lever .knob { fill: var(--lamp) }
 .lever .ring { fill: var(--lamp); fill-opacity: 0.3; stroke: var(--lamp); stroke-width: 2.5 }
 .lever.held .ring { fill-opacity: 0.05 }
-
-@media (width < 40rem) or (height < 30rem) {
-  .spot text { font-size: 26px }
-}

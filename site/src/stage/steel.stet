@@ -4,6 +4,7 @@ import ../rules/lever
 import ../rules/saw { Saw }
 import ../rules/shape { heel_degrees, link_count, link_length }
 import ../rules/vector { Vector }
+import ./lettering { Patch }
 import ./picture { depth, polyline }
 
 pub view Handsaw(blade: Blade) {
@@ -76,7 +77,25 @@ pub view Lever(blade: Blade, is_held: Bool) {
   </g>
 }
 
-pub view Spot(saw: Saw, spot: SweetSpot, is_named: Bool) {
+// The mark's caption ends here, from the mark.
+const caption_end = Vector { x: -30.0, y: 30.0 }
+
+fn caption_size(scale: F64) -> F64 { lettering.type_size(17.0, scale) }
+
+// The room that the mark and its caption take.
+pub fn patches_of(found: SweetSpot?, scale: F64) -> List<Patch> {
+  spot = found else return []
+  size = caption_size(scale)
+  [
+    Patch { middle: spot.point, reach: Vector { x: 10.0, y: 10.0 } },
+    Patch {
+      middle: spot.point + caption_end - Vector { x: 2.3, y: 0.35 } * size,
+      reach: Vector { x: 2.3, y: 0.65 } * size,
+    },
+  ]
+}
+
+pub view Spot(saw: Saw, spot: SweetSpot, scale: F64, is_named: Bool) {
   live far = spot.point + depth * saw.width_at(spot.place)
 
   <g class="spot">
@@ -90,7 +109,8 @@ pub view Spot(saw: Saw, spot: SweetSpot, is_named: Bool) {
     <polyline points={polyline([spot.point, @far])}/>
     <circle class="mark" cx={spot.point.x} cy={spot.point.y} r="6.5"/>
     if is_named {
-      <text x={spot.point.x - 30.0} y={spot.point.y + 30.0}>"sweet spot"</text>
+      end = spot.point + caption_end
+      <text x={end.x} y={end.y} font-size={caption_size(scale)}>"sweet spot"</text>
     }
   </g>
 }
