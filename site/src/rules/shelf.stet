@@ -41,6 +41,15 @@ pub fn Shelf.clear(edit self, saw: Saw, pad: Pad) -> Bend? {
 
 // Reads as many bends as it can, and returns none if the text makes no sense at all.
 pub fn from_text(text: Str) -> Shelf? {
+  // In a damaged text, no piece that can be read is lost.
+  claim if json.try_decode<Shelf>(text) is none {
+    every piece in bends_apart(text) {
+      if json.try_decode<Shelf>(piece) is some(one) {
+        every place, _ in one.bends { result is some(shelf) and shelf.bends.has(place) }
+      }
+    }
+  }
+
   if json.try_decode<Shelf>(text) is some(whole) { return whole }
   rescued = merged(bends_apart(text).filter_map(piece => json.try_decode<Shelf>(piece)))
   if rescued.bends.is_empty() { none } else { rescued }
