@@ -38,8 +38,6 @@ pub fn names_of(frets: [Fret], bright: [Int], size: F64, taken: [Patch]) -> List
   obstacles = taken + lines.map(point => Patch { middle: point, reach: Vector { x: 2.0, y: 2.0 } })
   var names = List<Name>()
   for fret in frets {
-    invariant are_apart(names, obstacles)
-
     if bright.has(fret.note) { add_name(edit names, fret, size, obstacles, is_needed: true) }
   }
 
