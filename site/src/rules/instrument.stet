@@ -4,7 +4,7 @@ import ./bend { Bend, approaches }
 import ./blade { Blade, SweetSpot }
 import ./bow { Bow, Slide, is_far }
 import ./geometry { curves_both_ways }
-import ./saw { Saw }
+import ./saw { Saw, blade_length }
 
 // A note that's fading is over at this level, which a full one reaches in its `ring_seconds`.
 const faintest = 0.01
@@ -55,6 +55,51 @@ pub type Instrument {
 pub fn Instrument.new(saw: Saw, bend: Bend) -> Instrument {
   blade = Blade(saw, bend)
   Instrument { aim: bend, hand: bend, bow: Bow { place: blade.spot?.place else 0.0 }, blade }
+}
+
+// All of an instrument that decides how it plays on. The limits keep out a damaged one that was
+// stored.
+pub data Pose {
+  saw: Saw,
+  aim: Bend,
+  hand: Bend,
+  bend: Bend,
+  bow: Bow where 0.0 <= it.place <= blade_length and it.speed >= 0.0,
+  level: F64 where 0.0 <= it <= 1.0,
+  seconds_alive: F64 where 0.0 <= it <= 1e9,
+  seconds_trembling: F64 where 0.0 <= it <= 1e9,
+}
+
+pub fn Instrument.pose(self) -> Pose {
+  Pose {
+    saw: @blade.saw,
+    aim: @aim,
+    hand: @hand,
+    bend: @blade.bend,
+    bow: @bow,
+    level: @level,
+    seconds_alive: @seconds_alive,
+    seconds_trembling: @seconds_trembling,
+  }
+}
+
+// Hushes whatever was sounding, and goes on from the pose, with no knock or clank.
+pub fn Instrument.resume(edit self, pose: Pose) {
+  claim @strikes == old @strikes and @clanks == old @clanks and @hushes != old @hushes
+
+  blade = Blade(pose.saw, pose.bend)
+  self = Instrument {
+    aim: pose.aim,
+    hand: pose.hand,
+    level: if blade.spot is none { 0.0 } else { pose.level },
+    blade,
+    bow: pose.bow,
+    seconds_alive: pose.seconds_alive,
+    seconds_trembling: pose.seconds_trembling,
+    strikes: @strikes,
+    clanks: @clanks,
+    hushes: @hushes +% 1,
+  }
 }
 
 pub fn Instrument.sound(self) -> Sound {
