@@ -7,6 +7,7 @@ import ./panels/readout { Readout }
 import ./panels/saws { Saws }
 import ./panels/settings { Settings }
 import ./panels/songbook { Progress, Songbook }
+import ./panels/take_list { TakeList }
 import ./speaker
 import ./stage/night { Night }
 import ./stage/stage { Stage }
@@ -46,6 +47,7 @@ view Page() {
     </div>
     <aside>
       <Songbook/>
+      <TakeList/>
       <Saws/>
       <Pads/>
       <Settings/>

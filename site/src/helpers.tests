@@ -1,5 +1,5 @@
 // Ways for the page tests to read the page back.
-import test_tabs { BrowserTab, css, wait }
+import test_tabs { BrowserTab, css, open_tab, wait }
 import ./rules/bend { Bend }
 import ./rules/vector { Vector }
 import ./speaker { Audio }
@@ -55,3 +55,22 @@ pub fn is_bowing(tab: BrowserTab) -> Bool {
 }
 
 pub fn choose_saw(tab: BrowserTab, title: Str) { tab.click(css(".saws button", showing: title)) }
+
+// Each take's name and length.
+pub fn take_list(tab: BrowserTab) -> Text { text_of(tab, ".take-name, .take-length") }
+
+pub fn is_recording(tab: BrowserTab) -> Bool { tab.is_visible("Stop recording") }
+
+// Records a strike, and then a second of its note.
+pub fn record_a_strike(tab: BrowserTab) {
+  for key in ["r", "s"] { tab.press(key) }
+  wait(1s)
+  tab.press("r")
+}
+
+// The page's own frames take most of a test's time.
+pub fn open_at(frame_rate: Int) -> BrowserTab {
+  tab = open_tab("/")
+  tab.set_frame_rate(frame_rate)
+  tab
+}

@@ -5,13 +5,15 @@ import ./rules/keyboard
 import ./rules/shelf { Pad, pad_count }
 import ./saved
 import ./studio
+import ./takes
 
-pub type Action = strike | tune_up | stop_tune | pad(Pad)
+pub type Action = strike | tune_up | record | stop | pad(Pad)
 
 pub const playing: List<Command<Action>> = [
   Command { id: :strike, label: "Strike the blade", keys: "s" },
   Command { id: :tune_up, label: "Ease onto the nearest note", keys: "e" },
-  Command { id: :stop_tune, label: "Stop the tune", keys: "escape" },
+  Command { id: :record, label: "Start or stop recording", keys: "r" },
+  Command { id: :stop, label: "Stop the tune, the take or the recording", keys: "escape" },
 ]
 
 const commands = playing + List.filled_by(pad_count, i => pad_command(i + 1))
@@ -40,7 +42,8 @@ pub fn press(typed: KeyEvent) {
     match action {
       :strike => studio.strike()
       :tune_up => studio.tune_up()
-      :stop_tune => studio.stop_tune()
+      :record => takes.toggle_recording()
+      :stop => studio.stop_all()
       :pad(pad) => saved.press(pad)
     }
   }

@@ -60,7 +60,7 @@ test "a low window shows all that's played with, none on another, and its keys s
   expect_all_in_view(tab, width, height)
   expect not tab.overflows_horizontally(css("html"))
   keys = tab.bounding_boxes(css(".keys button"))
-  expect keys.size == 5
+  expect keys.size == 6
   for start in ["Hear Amazing Grace", "Try Amazing Grace"] {
     tab.click(start)
     wait(1s)
@@ -105,4 +105,18 @@ test "at every size of window, the mark is in view and nothing covers it" {
       }
     }
   }
+}
+
+test "on a phone, the Record button and its time are on screen with the saw" {
+  (width, height) = each((667, 375), (390, 844), (320, 680))
+  tab = open_tab("/")
+  tab.set_frame_rate(4)
+  tab.resize(width, height)
+  keys = tab.bounding_boxes(css(".keys button"))
+  tab.tap("Record")
+  wait(1500ms)
+  expect text_of(tab, ".time") == "0:01" and tab.bounding_boxes(css(".keys button")) == keys
+  boxes = tab.bounding_boxes(css(".stage, .keys button, .time"))
+  expect boxes.all(box => is_within(box, width, height))
+  expect not tab.overflows_horizontally(css("html, .keys button"))
 }

@@ -4,19 +4,24 @@ import ./rules/bend { Bend }
 import ./rules/grip { Grip, Pointer, is_freshly_pinned, is_on_knob, is_slip }
 import ./rules/instrument { Instrument }
 import ./rules/lever
+import ./rules/moves { FrameTime, Move, longest_frame_micros, longest_take_ms }
+import ./rules/performance { Recording }
 import ./rules/rehearsal { Performer, Rehearsal, is_ghost_playing }
 import ./rules/saw { Saw }
 import ./rules/tuning
 import ./rules/tunes { Tune }
-
-// A hidden tab gets no frames, so a longer gap than this counts as this.
-const longest_frame_ms = 100.0
+import ./takes
 
 var instrument = Instrument(:carpenter, Bend { dip: 200, curl: 700 })
 pub var grip: Grip? = none
 
 // A tune that has ended stays here, so that the page can say how it went.
 pub var rehearsal: Rehearsal? = none
+
+// A take goes by the clock, and not by frames, so that it keeps its time through a slow one.
+var recording: Recording? = none
+var recording_began = Clock.monotonic()
+pub var seconds_recorded = 0
 
 pub live aim = @instrument.aim
 pub live blade = @instrument.blade
@@ -27,10 +32,21 @@ pub live seconds_alive = @instrument.seconds_alive
 pub live sound = @instrument.sound()
 pub live is_scraping = @sound.scrape > 0.5
 pub live is_knob_held = @grip is not none
+pub live is_recording = @recording is not none
 
 // These are none unless a tune is under way.
 pub live step = @rehearsal?.step()
 pub live performer = if @step is none { none } else { @rehearsal?.performer }
+
+// All that the player does to the saw comes through here, so that a recording misses none of it.
+fn make(move: Move) {
+  move.make_on(edit @instrument)
+  if edit @recording is some(recording) {
+    recording.add(ms_since(@recording_began), move, @instrument.sound())
+  }
+}
+
+fn ms_since(start: MonotonicTime) -> Int { (Clock.monotonic() - start).ms() }
 
 // Sets the bend by any means but the knob.
 pub fn bend_to(bend: Bend) {
@@ -38,7 +54,7 @@ pub fn bend_to(bend: Bend) {
   claim not is_ghost_playing(@rehearsal) and is_freshly_pinned(@grip)
 
   take_over()
-  @instrument.aim_at(bend)
+  make(:aim_at(bend))
   if edit @grip is some(grip) { grip.pin_down() }
 }
 
@@ -58,7 +74,7 @@ pub fn drag(pointer: Pointer) {
   if edit @grip is some(grip) and grip.pointer.id == pointer.id {
     bend = grip.follow(pointer, @saw, @aim) else return
     take_over()
-    @instrument.aim_at(bend)
+    make(:aim_at(bend))
   }
 }
 
@@ -72,17 +88,38 @@ pub fn tune_up() { bend_to(tuning.tuned(@saw, @aim)) }
 
 pub fn strike() {
   take_over()
-  @instrument.strike()
+  make(:strike)
 }
 
 // A tune's notes were fitted to one saw, so it can't go on with another.
 pub fn take_up(chosen: Saw) {
   if chosen != @saw { stop_tune() }
-  @instrument.take_up(chosen)
+  make(:take_up(chosen))
 }
 
-pub fn start_tune(tune: Tune, who: Performer) { @rehearsal = Rehearsal(tune, @saw, who) }
+pub fn start_tune(tune: Tune, who: Performer) {
+  if who == :ghost { end_recording() }
+  @rehearsal = Rehearsal(tune, @saw, who)
+}
+
 pub fn stop_tune() { @rehearsal = none }
+
+pub fn start_recording() {
+  take_over()
+  @recording = Recording(@instrument)
+  @recording_began = Clock.monotonic()
+  @seconds_recorded = 0
+}
+
+pub fn end_recording() {
+  ended = @recording.take() else return
+  takes.keep(ended.finish(ms_since(@recording_began)))
+}
+
+pub fn stop_all() {
+  stop_tune()
+  end_recording()
+}
 
 // The ghost gives the saw back as soon as the player touches it.
 fn take_over() {
@@ -92,7 +129,10 @@ fn take_over() {
 task hush_when_hidden {
   loop {
     await Window.wait_for(["visibilitychange"])
-    if not Window.is_visible() { hush() }
+    if not Window.is_visible() {
+      end_recording()
+      hush()
+    }
   }
 }
 
@@ -112,21 +152,32 @@ task play {
   var last_frame = await Window.next_frame()
   loop {
     now = await Window.next_frame()
-    advance(min(now - last_frame, longest_frame_ms) / 1000.0)
+
+    // A hidden tab gets no frames, so a long gap counts as a short one.
+    advance((1000.0 * (now - last_frame)).round().to_int_clamped(0, longest_frame_micros))
+    time_recording()
     last_frame = now
   }
 }
 
-fn advance(seconds: F64) {
+fn time_recording() {
+  if not @is_recording { return }
+  ms = ms_since(@recording_began)
+  @seconds_recorded = ms / 1000
+  if ms >= longest_take_ms { end_recording() }
+}
+
+fn advance(micros: FrameTime) {
   // Only the ghost moves the aim by itself, and only while its tune lasts.
   claim is_ghost_playing(old @rehearsal) or @instrument.aim == old @instrument.aim
 
+  seconds = F64(micros) / 1e6
   if held.is_any_held { take_over() }
   if @rehearsal is some(run) and run.performer == :ghost and run.step() is some(next) {
     @instrument.aim_at(next.bend)
     @instrument.advance(run.ghost_hands(), seconds)
   } else {
-    @instrument.advance(held.hands, seconds)
+    make(:frame(held.hands, micros))
   }
 
   heard = @sound

@@ -1,6 +1,8 @@
 // The row of keys under the saw, which can also be pressed with a pointer or a finger.
 import ../held { Control }
+import ../rules/library { clock_text }
 import ../studio
+import ../takes
 
 pub view Controls() {
   <footer class="controls">
@@ -11,8 +13,24 @@ pub view Controls() {
       <HeldButton control={:bow} cap="Space" label="Hold to bow"/>
       <button aria-label="Strike" on.click={studio.strike()}><kbd>"S"</kbd>"Strike"</button>
       <HeldButton control={:tremble} cap="W" label="Tremble"/>
+      <RecordButton/>
     </div>
   </footer>
+}
+
+view RecordButton() {
+  <button
+    class="record"
+    class.recording={studio.is_recording}
+    aria-label={if studio.is_recording { "Stop recording" } else { "Record" }}
+    on.click={takes.toggle_recording()}
+  >
+    if studio.is_recording {
+      <span class="time">{clock_text(studio.seconds_recorded)}</span>"Stop"
+    } else {
+      <kbd>"R"</kbd>"Record"
+    }
+  </button>
 }
 
 view HeldButton(control: Control, cap: Str, label: Str) {

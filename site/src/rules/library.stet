@@ -1,0 +1,44 @@
+// The takes that are kept, with their names and their order.
+import json { Json }
+import ./performance { Performance }
+
+pub const most_takes = 8
+
+// `rank` puts the takes in order. It's the time when one was made, in milliseconds.
+pub data Take { name: Text, rank: Int where 0 <= it <= 1 << 60, performance: Performance }
+pub Take is Json
+
+// What the list shows of the take that's stored under `id`.
+pub data Entry { key id: Text, name: Text, rank: Int, length_ms: Int }
+
+pub fn oldest_first(takes: Map<Text, Take>) -> List<Entry> {
+  takes
+    .map((id, it) => Entry {
+      id,
+      name: it.name,
+      rank: it.rank,
+      length_ms: it.performance.length_ms,
+    })
+    .sorted_by(entry => (entry.rank, entry.id[..]))
+}
+
+// A new take comes last, even if the clock has been put back.
+pub fn new_take(entries: [Entry], take performance: Performance, now: Moment) -> Take {
+  last = entries.map(entry => entry.rank).max() else 0
+  Take { name: "Take {free_number(entries)}", rank: max(now.ms(), last + 1), performance }
+}
+
+fn free_number(entries: [Entry]) -> Int {
+  var number = 1
+  while entries.any(entry => entry.name == "Take {number}") { number += 1 }
+  number
+}
+
+pub fn has_room(kept: Size, is_recording: Bool) -> Bool {
+  kept + (if is_recording { 1 } else { 0 }) < most_takes
+}
+
+pub fn clock_text(seconds: Int) -> Text { "{seconds / 60}:{(seconds % 60).zero_pad(2)}" }
+
+// This is to the nearest second.
+pub fn Entry.length_text(self) -> Text { clock_text((@length_ms + 500) / 1000) }

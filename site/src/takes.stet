@@ -1,0 +1,32 @@
+// Keeps the takes in the browser. Each has a record of its own, apart from the saved bends, so that
+// one that's damaged or too large costs only itself.
+import page
+import storage
+import widgets/toasts
+import ./rules/library { Take, has_room, most_takes, new_take, oldest_first }
+import ./rules/performance { Performance }
+import ./studio
+
+live records = storage.records<Take>("takes")
+pub live entries = oldest_first(@records.all)
+
+pub action toggle_recording() {
+  queue if running
+
+  await until not @records.is_loading
+  if studio.is_recording {
+    studio.end_recording()
+  } else if has_room(@entries.size, false) {
+    studio.start_recording()
+  } else {
+    toasts.show("There's room for only {most_takes} takes. Delete one to record another.", kind: :warning)
+  }
+}
+
+// Takes what a recording came to, which is none if nothing sounded.
+pub fn keep(take recorded: Performance?) {
+  performance = recorded else return toasts.show("Nothing sounded, so the take wasn't kept.")
+  fresh = new_take(@entries, performance, Clock.now())
+  toasts.show("Kept {fresh.name}.")
+  @records.set(page.uuid(), fresh)
+}
