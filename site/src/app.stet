@@ -7,11 +7,12 @@ import ./panels/readout { Readout }
 import ./panels/saws { Saws }
 import ./panels/settings { Settings }
 import ./panels/songbook { Progress, Songbook }
-import ./panels/take_list { TakeList }
+import ./panels/take_list { TakeList, TakeProgress }
 import ./speaker
 import ./stage/night { Night }
 import ./stage/stage { Stage }
 import ./studio
+import ./takes
 
 with speaker.Audio = speaker.WebAudio {}
 
@@ -32,6 +33,8 @@ view Page() {
         <h1>"The Singing Saw"</h1>
         if studio.rehearsal is some(run) {
           <Progress run={run}/>
+        } else if takes.playing is some(entry) and studio.playing_ms is some(ms) {
+          <TakeProgress entry={entry} ms={ms}/>
         } else {
           <p class="tagline">"Bend it into an S, and bow where the curve reverses."</p>
         }

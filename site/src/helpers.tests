@@ -74,3 +74,21 @@ pub fn open_at(frame_rate: Int) -> BrowserTab {
   tab.set_frame_rate(frame_rate)
   tab
 }
+
+pub fn saw_and_settings(tab: BrowserTab) -> Text {
+  text_of(tab, ".saws [aria-pressed=true] span, .figure")
+}
+
+// Sets up as the ticket's cases do, and records the first case's take: a strike of F♯5 at 1 second,
+// a glide to pad 1's G♯5 at 3, and an end at 5.
+pub fn record_the_glide(tab: BrowserTab) {
+  set_bend(tab, 300, 800)
+  tab.press("1")
+  set_bend(tab, 200, 700)
+  for (key, time) in [("r", 1s), ("s", 2s), ("1", 2s)] {
+    tab.press(key)
+    wait(time)
+  }
+
+  tab.press("r")
+}

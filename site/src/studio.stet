@@ -5,7 +5,7 @@ import ./rules/grip { Grip, Pointer, is_freshly_pinned, is_on_knob, is_slip }
 import ./rules/instrument { Instrument }
 import ./rules/lever
 import ./rules/moves { FrameTime, Move, longest_frame_micros, longest_take_ms }
-import ./rules/performance { Recording }
+import ./rules/performance { Performance, Recording, Replay }
 import ./rules/rehearsal { Performer, Rehearsal, is_ghost_playing }
 import ./rules/saw { Saw }
 import ./rules/tuning
@@ -23,6 +23,10 @@ var recording: Recording? = none
 var recording_began = Clock.monotonic()
 pub var seconds_recorded = 0
 
+// The take that's running, if any.
+data Playback { id: Text, began: MonotonicTime, replay: Replay }
+var playback: Playback? = none
+
 pub live aim = @instrument.aim
 pub live blade = @instrument.blade
 pub live saw = @blade.saw
@@ -33,6 +37,10 @@ pub live sound = @instrument.sound()
 pub live is_scraping = @sound.scrape > 0.5
 pub live is_knob_held = @grip is not none
 pub live is_recording = @recording is not none
+
+// These are none unless a take is running.
+pub live playing_id = @playback?.id
+pub live playing_ms = @playback?.replay.ms
 
 // These are none unless a tune is under way.
 pub live step = @rehearsal?.step()
@@ -93,16 +101,29 @@ pub fn strike() {
 
 // A tune's notes were fitted to one saw, so it can't go on with another.
 pub fn take_up(chosen: Saw) {
-  if chosen != @saw { stop_tune() }
+  if chosen != @saw {
+    take_over()
+    stop_tune()
+  }
+
   make(:take_up(chosen))
 }
 
 pub fn start_tune(tune: Tune, who: Performer) {
   if who == :ghost { end_recording() }
+  stop_take()
   @rehearsal = Rehearsal(tune, @saw, who)
 }
 
 pub fn stop_tune() { @rehearsal = none }
+
+pub fn start_take(id: Str, take performance: Performance) {
+  stop_all()
+  replay = Replay.start(performance, edit @instrument)
+  @playback = Playback { id, began: Clock.monotonic(), replay }
+}
+
+pub fn stop_take() { @playback = none }
 
 pub fn start_recording() {
   take_over()
@@ -118,12 +139,14 @@ pub fn end_recording() {
 
 pub fn stop_all() {
   stop_tune()
+  stop_take()
   end_recording()
 }
 
 // The ghost gives the saw back as soon as the player touches it.
 fn take_over() {
   if @performer == :ghost { stop_tune() }
+  stop_take()
 }
 
 task hush_when_hidden {
@@ -168,11 +191,17 @@ fn time_recording() {
 }
 
 fn advance(micros: FrameTime) {
-  // Only the ghost moves the aim by itself, and only while its tune lasts.
-  claim is_ghost_playing(old @rehearsal) or @instrument.aim == old @instrument.aim
+  // Only the ghost moves the aim by itself, and only while its tune or its take lasts.
+  claim is_ghost_playing(old @rehearsal) or old @playback is not none or @instrument.aim == old @instrument.aim
 
   seconds = F64(micros) / 1e6
   if held.is_any_held { take_over() }
+  if edit @playback is some(playback) {
+    _ = playback.replay.advance(edit @instrument, ms_since(playback.began))
+    if not playback.replay.is_over() { return }
+    @playback = none
+  }
+
   if @rehearsal is some(run) and run.performer == :ghost and run.step() is some(next) {
     @instrument.aim_at(next.bend)
     @instrument.advance(run.ghost_hands(), seconds)

@@ -9,6 +9,7 @@ import ./studio
 
 live records = storage.records<Take>("takes")
 pub live entries = oldest_first(@records.all)
+pub live playing = @entries.first_where(entry => entry.id == studio.playing_id)
 
 pub action toggle_recording() {
   queue if running
@@ -29,4 +30,9 @@ pub fn keep(take recorded: Performance?) {
   fresh = new_take(@entries, performance, Clock.now())
   toasts.show("Kept {fresh.name}.")
   @records.set(page.uuid(), fresh)
+}
+
+pub fn play(id: Str) {
+  chosen = @records.all.get(id) else return
+  studio.start_take(id, chosen.performance)
 }

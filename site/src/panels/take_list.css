@@ -7,4 +7,16 @@ li + li { margin-top: 0.5rem; padding-top: 0.4rem; border-top: 1px solid var(--l
 
 .title { display: flex; align-items: center; gap: 0.4rem }
 .take-name { flex: 1; min-width: 0; overflow-wrap: anywhere }
-.take-length { color: var(--mist); font-variant-numeric: tabular-nums }
+.take-length, .position { color: var(--mist); font-variant-numeric: tabular-nums }
+
+.actions { display: grid; grid-template-columns: repeat(3, minmax(0, 1fr)); gap: 0.4rem }
+button.running { border-color: var(--lamp); color: var(--lamp) }
+
+/* A long name is cut short, so that it can't push the saw or the keys aside. */
+.playback { display: grid; grid-template-columns: minmax(0, 1fr) auto; align-items: center; gap: 0.25rem 0.6rem; max-width: 20rem }
+.playback p { grid-column: 1 / -1; margin: 0; overflow: hidden; color: var(--lamp); text-overflow: ellipsis; white-space: nowrap }
+progress { width: 100% }
+
+@media (width >= 34rem) and (height < 30rem) {
+  .playback { font-size: 0.8rem; line-height: 1.25 }
+}

@@ -1,5 +1,6 @@
 // The takes that have been recorded.
-import ../rules/library { Entry, most_takes }
+import ../rules/library { Entry, clock_text, most_takes }
+import ../studio
 import ../takes
 
 pub view TakeList() {
@@ -20,5 +21,33 @@ view Row(entry: Entry) {
       <span class="take-name">{entry.name}</span>
       <span class="take-length">{entry.length_text()}</span>
     </div>
+    <div class="actions">
+      <StartButton entry={entry} verb="Hear"/>
+    </div>
   </li>
+}
+
+view StartButton(entry: Entry, verb: Str) {
+  live is_running = studio.playing_id == entry.id
+  live word = if @is_running { "Stop" } else { verb }
+
+  fn toggle() {
+    if @is_running { return studio.stop_take() }
+    takes.play(entry.id)
+
+    // On a phone, the saw is above the top of the screen by now.
+    Window.scroll_into_view("scene")
+  }
+
+  <button class="small" class.running={@is_running} aria-label="{@word} {entry.name}" on.click={toggle()}>
+    {@word}
+  </button>
+}
+
+pub view TakeProgress(entry: Entry, ms: Int) {
+  <div class="playback">
+    <p role="status">"The ghost is playing {entry.name}."</p>
+    <progress aria-label="How far the take has got" max={entry.length_ms} value={ms}></progress>
+    <span class="position">"{clock_text(ms / 1000)} of {entry.length_text()}"</span>
+  </div>
 }
