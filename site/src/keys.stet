@@ -35,7 +35,7 @@ table control_for(key: Str) -> Control? {
 pub fn press(typed: KeyEvent) {
   if typed.ctrl or typed.meta or typed.alt { return }
   event = KeyEvent { ..typed, key: keyboard.meant(typed.key, typed.code) }
-  if control_for(event.key.lower_ascii()) is some(control) {
+  if not event.in_text_field and control_for(event.key.lower_ascii()) is some(control) {
     event.prevent_default()
     held.hold(:key(event.code), control)
   } else if not event.repeat and @listener.press(event, commands) is some(action) {

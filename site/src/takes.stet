@@ -36,3 +36,25 @@ pub fn play(id: Str) {
   chosen = @records.all.get(id) else return
   studio.start_take(id, chosen.performance)
 }
+
+pub fn rename(id: Str, typed: Str) { @records.change(id, it => it.rename(typed)) }
+
+pub action delete(id: Text) {
+  overlap if running
+
+  deleted = copy @records.all.get(id) else return
+  @records.remove(id)
+  if not await toasts.show_with_button("Deleted {deleted.name}.", "Undo") { return }
+  if has_room(@entries.size, studio.is_recording) {
+    @records.set(id, deleted)
+  } else {
+    toasts.show("There's no room to bring back {deleted.name}.", kind: :warning)
+  }
+}
+
+// It may have been deleted in another tab.
+task stop_deleted {
+  run while studio.playing_id is not none and @playing is none
+
+  studio.stop_take()
+}

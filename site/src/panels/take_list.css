@@ -5,11 +5,14 @@ ol { margin: 0; padding: 0; list-style: none }
 li { display: grid; grid-template-columns: minmax(0, 1fr); gap: 0.25rem; margin: 0 }
 li + li { margin-top: 0.5rem; padding-top: 0.4rem; border-top: 1px solid var(--line) }
 
-.title { display: flex; align-items: center; gap: 0.4rem }
-.take-name { flex: 1; min-width: 0; overflow-wrap: anywhere }
+/* A name and its field take the same room, so that leaving the field moves nothing under a click. */
+.title { display: flex; align-items: center; gap: 0.4rem; height: 1.9rem }
+input { height: 100%; min-height: 0; padding-block: 0 }
+.take-name, input { flex: 1; min-width: 0; overflow: hidden; text-overflow: ellipsis; white-space: nowrap }
 .take-length, .position { color: var(--mist); font-variant-numeric: tabular-nums }
 
-.actions { display: grid; grid-template-columns: repeat(3, minmax(0, 1fr)); gap: 0.4rem }
+.actions { display: flex; gap: 0.4rem }
+.actions button:not(.icon) { flex: 1; padding-inline: 0 }
 button.running { border-color: var(--lamp); color: var(--lamp) }
 
 /* A long name is cut short, so that it can't push the saw or the keys aside. */

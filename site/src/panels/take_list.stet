@@ -1,5 +1,7 @@
 // The takes that have been recorded.
-import ../rules/library { Entry, clock_text, most_takes }
+import browser
+import icons { Icon }
+import ../rules/library { Entry, clock_text, most_takes, shortened }
 import ../studio
 import ../takes
 
@@ -16,15 +18,65 @@ pub view TakeList() {
 }
 
 view Row(entry: Entry) {
+  var is_renaming = false
+
   <li>
     <div class="title">
-      <span class="take-name">{entry.name}</span>
+      if @is_renaming {
+        <NameField entry={entry} on.close={@is_renaming = false}/>
+      } else {
+        <span class="take-name">{entry.name}</span>
+      }
       <span class="take-length">{entry.length_text()}</span>
     </div>
     <div class="actions">
       <StartButton entry={entry} verb="Hear"/>
+      <button
+        id="rename-{entry.id}"
+        class="small icon"
+        title="Rename"
+        aria-label="Rename {entry.name}"
+        on.click={@is_renaming = true}
+      >
+        <Icon name={icons.pencil}/>
+      </button>
+      <button
+        class="small icon"
+        title="Delete"
+        aria-label="Delete {entry.name}"
+        on.click={takes.delete(entry.id)}
+      >
+        <Icon name={icons.trash}/>
+      </button>
     </div>
   </li>
+}
+
+// Enter or leaving the field keeps what was typed, and Escape doesn't.
+view NameField(entry: Entry, on.close) {
+  var typed: Text = entry.name
+
+  fn leave() {
+    on.close()
+    Window.focus("rename-{entry.id}")
+  }
+
+  <input
+    aria-label="The take's name"
+    autofocus
+    value={@typed}
+    on.mount={element.select()}
+    on.input={@typed = shortened(value)}
+    on.blur={
+      takes.rename(entry.id, @typed)
+      on.close()
+    }
+    on.keydown.enter.prevent={
+      takes.rename(entry.id, @typed)
+      leave()
+    }
+    on.keydown.escape={leave()}
+  />
 }
 
 view StartButton(entry: Entry, verb: Str) {
@@ -39,7 +91,12 @@ view StartButton(entry: Entry, verb: Str) {
     Window.scroll_into_view("scene")
   }
 
-  <button class="small" class.running={@is_running} aria-label="{@word} {entry.name}" on.click={toggle()}>
+  <button
+    class="small"
+    class.running={@is_running}
+    aria-label="{@word} {entry.name}"
+    on.click={toggle()}
+  >
     {@word}
   </button>
 }

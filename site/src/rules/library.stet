@@ -1,8 +1,10 @@
 // The takes that are kept, with their names and their order.
 import json { Json }
+import unicode
 import ./performance { Performance }
 
 pub const most_takes = 8
+const longest_name = 40
 
 // `rank` puts the takes in order. It's the time when one was made, in milliseconds.
 pub data Take { name: Text, rank: Int where 0 <= it <= 1 << 60, performance: Performance }
@@ -32,6 +34,15 @@ fn free_number(entries: [Entry]) -> Int {
   var number = 1
   while entries.any(entry => entry.name == "Take {number}") { number += 1 }
   number
+}
+
+// An emoji, or a letter with its accents, counts as one character.
+pub fn shortened(typed: Str) -> Str { unicode.first_graphemes(typed, longest_name) }
+
+// A blank name leaves the old one.
+pub fn Take.rename(edit self, typed: Str) {
+  name = shortened(unicode.trim(typed))
+  if not name.is_empty() { @name = name }
 }
 
 pub fn has_room(kept: Size, is_recording: Bool) -> Bool {

@@ -41,3 +41,17 @@ test "a length is given to the nearest second" {
 
   expect texts.join(" ") == "0:00 0:05 0:05 1:00 3:00"
 }
+
+fn renamed(typed: Str) -> Text {
+  var named_take = Take { name: "Old", rank: 0, performance: silence() }
+  named_take.rename(typed)
+  named_take.name
+}
+
+test "a name is trimmed and has up to 40 characters, and a blank one leaves the old" {
+  expect renamed("  Sad waltz ") == "Sad waltz"
+  expect renamed(each("", "   ", "\u{a0}\u{3000}")) == "Old"
+  letter = each("a", "e\u{301}", "🪚")
+  expect renamed(letter.repeat(40)) == letter.repeat(40)
+  expect renamed(letter.repeat(41)) == letter.repeat(40)
+}
