@@ -1,20 +1,18 @@
-// Keeps the takes in the browser. Each has a record of its own, apart from the saved bends, so that
-// one that's damaged or too large costs only itself.
+// What the player can do with takes.
 import page
-import storage
 import widgets/toasts
-import ./rules/library { Take, has_room, most_takes, new_take, oldest_first }
+import ./rules/library { has_room, most_takes, new_take, oldest_first }
 import ./rules/performance { Performance }
 import ./studio
+import ./take_files
 
-live records = storage.records<Take>("takes")
-pub live entries = oldest_first(@records.all)
+pub live entries = oldest_first(take_files.all)
 pub live playing = @entries.first_where(entry => entry.id == studio.playing_id)
 
 pub action toggle_recording() {
   queue if running
 
-  await until not @records.is_loading
+  await until take_files.has_loaded
   if studio.is_recording {
     studio.end_recording()
   } else if has_room(@entries.size, false) {
@@ -29,24 +27,28 @@ pub fn keep(take recorded: Performance?) {
   performance = recorded else return toasts.show("Nothing sounded, so the take wasn't kept.")
   fresh = new_take(@entries, performance, Clock.now())
   toasts.show("Kept {fresh.name}.")
-  @records.set(page.uuid(), fresh)
+  take_files.put(page.uuid(), fresh)
 }
 
 pub fn play(id: Str) {
-  chosen = @records.all.get(id) else return
+  chosen = take_files.all.get(id) else return
   studio.start_take(id, chosen.performance)
 }
 
-pub fn rename(id: Str, typed: Str) { @records.change(id, it => it.rename(typed)) }
+pub fn rename(id: Str, typed: Str) {
+  var renamed = take_files.all.get(id) else return
+  renamed.rename(typed)
+  if renamed.name != take_files.all.get(id)?.name { take_files.put(id, renamed) }
+}
 
 pub action delete(id: Text) {
   overlap if running
 
-  deleted = copy @records.all.get(id) else return
-  @records.remove(id)
+  deleted = copy take_files.all.get(id) else return
+  take_files.put(id, none)
   if not await toasts.show_with_button("Deleted {deleted.name}.", "Undo") { return }
   if has_room(@entries.size, studio.is_recording) {
-    @records.set(id, deleted)
+    take_files.put(id, deleted)
   } else {
     toasts.show("There's no room to bring back {deleted.name}.", kind: :warning)
   }

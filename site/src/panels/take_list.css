@@ -1,5 +1,6 @@
 .takes { display: grid; grid-template-columns: minmax(0, 1fr); gap: 0.4rem; outline: none }
-.hint { color: var(--mist); font-size: 0.85rem }
+.hint, li .warning { font-size: 0.85rem }
+.hint { color: var(--mist) }
 
 ol { margin: 0; padding: 0; list-style: none }
 li { display: grid; grid-template-columns: minmax(0, 1fr); gap: 0.25rem; margin: 0 }

@@ -3,11 +3,22 @@ import browser
 import icons { Icon }
 import ../rules/library { Entry, clock_text, most_takes, shortened }
 import ../studio
+import ../take_files
 import ../takes
 
 pub view TakeList() {
   <section class="takes" tabindex="-1">
     <h2>"Takes " <small>"{takes.entries.size} of {most_takes}"</small></h2>
+    if take_files.is_unavailable {
+      <p role="alert" class="warning">"This browser wouldn't open your stored takes."</p>
+    }
+    if not take_files.unreadable.is_empty() {
+      count = take_files.unreadable.size
+      <p role="alert" class="warning">"{count.with_noun("take", "takes")} couldn't be read."</p>
+      <button class="small" on.click={take_files.remove_unreadable()}>
+        "Discard what can't be read"
+      </button>
+    }
     if takes.entries.is_empty() {
       <p class="hint">"Press Record or R, and play. Your takes are kept in this browser."</p>
     }
@@ -49,6 +60,9 @@ view Row(entry: Entry) {
         <Icon name={icons.trash}/>
       </button>
     </div>
+    if take_files.refused.has(entry.id) {
+      <p class="warning">"Not stored. You can play and download it until you close the page."</p>
+    }
   </li>
 }
 

@@ -8,7 +8,7 @@ const longest_name = 40
 
 // `rank` puts the takes in order. It's the time when one was made, in milliseconds.
 pub data Take { name: Text, rank: Int where 0 <= it <= 1 << 60, performance: Performance }
-pub Take is Json
+pub Take is Json { is_saved = true }
 
 // What the list shows of the take that's stored under `id`.
 pub data Entry { key id: Text, name: Text, rank: Int, length_ms: Int }
