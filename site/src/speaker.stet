@@ -1,8 +1,8 @@
-// Keeps a Voice on the browser's audio thread, and tells it what the saw is doing.
+// Keeps a Duet on the browser's audio thread, and tells it what the saws are doing.
 import browser
 import sound
 import ./studio
-import ./synth/voice { Voice }
+import ./synth/duet { Duet }
 
 // This is a port so that the page tests, which can't hear, can play with no sound.
 pub port Audio {
@@ -46,10 +46,10 @@ task speak {
 
   audio = @context else return
   sample_rate = F64(audio.sample_rate)
-  var (node, voice) = await sound.keep(
+  var (node, duet) = await sound.keep(
     audio,
-    () => Voice(sample_rate),
-    Voice.fill,
+    () => Duet(sample_rate),
+    Duet.fill,
     channels: 2,
   ) else {
     @has_failed = true
@@ -59,7 +59,8 @@ task speak {
   node.connect(audio.destination)
   loop {
     (latest, gain) = (studio.sound, (F64(@volume) / 100.0).powi(2))
-    await voice.run((edit it) => it.tell(latest, gain))
+    own = studio.collect_cues()
+    await duet.run((edit it) => it.tell(own, [], gain))
 
     // A tab that has just been hidden gets no frame in which to tell of its hush.
     await race(

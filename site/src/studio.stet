@@ -5,7 +5,7 @@ import ./rules/grip { Grip, Pointer, is_freshly_pinned, is_on_knob, is_slip }
 import ./rules/instrument { Instrument }
 import ./rules/lever
 import ./rules/moves { FrameTime, Move, longest_frame_micros, longest_take_ms }
-import ./rules/performance { Performance, Recording, Replay }
+import ./rules/performance { Cue, Performance, Recording, Replay }
 import ./rules/rehearsal { Performer, Rehearsal, is_ghost_playing }
 import ./rules/saw { Saw }
 import ./rules/tuning
@@ -26,6 +26,9 @@ pub var seconds_recorded = 0
 // The take that's running, if any.
 data Playback { id: Text, began: MonotonicTime, replay: Replay }
 var playback: Playback? = none
+
+// What the take has played in this frame, until the speaker collects it.
+var cues = List<Cue>()
 
 pub live aim = @instrument.aim
 pub live blade = @instrument.blade
@@ -55,6 +58,9 @@ fn make(move: Move) {
 }
 
 fn ms_since(start: MonotonicTime) -> Int { (Clock.monotonic() - start).ms() }
+
+// Returns the sounds that are still to be heard, ending with the present one.
+pub fn collect_cues() -> List<Cue> { replace(edit @cues, []) + [Cue { sound: @sound }] }
 
 // Sets the bend by any means but the knob.
 pub fn bend_to(bend: Bend) {
@@ -195,9 +201,10 @@ fn advance(micros: FrameTime) {
   claim is_ghost_playing(old @rehearsal) or old @playback is not none or @instrument.aim == old @instrument.aim
 
   seconds = F64(micros) / 1e6
+  @cues.clear()
   if held.is_any_held { take_over() }
   if edit @playback is some(playback) {
-    _ = playback.replay.advance(edit @instrument, ms_since(playback.began))
+    @cues = playback.replay.advance(edit @instrument, ms_since(playback.began))
     if not playback.replay.is_over() { return }
     @playback = none
   }

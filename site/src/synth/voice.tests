@@ -1,4 +1,5 @@
 import ../rules/instrument { Singing }
+import ./listening { peak }
 
 fn note(hertz: F64, level: F64 = 1.0) -> Sound { Sound { singing: Singing { hertz, level } } }
 
@@ -13,8 +14,6 @@ fn Voice.record(edit self, sound: Sound?, seconds: F64, volume: F64 = 1.0) -> Li
 
   samples
 }
-
-fn peak(samples: [F64]) -> F64 { samples.map(sample => sample.abs()).max() else 0.0 }
 
 fn cycles(samples: [F64]) -> Int {
   var count = 0
