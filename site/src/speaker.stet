@@ -59,8 +59,8 @@ task speak {
   node.connect(audio.destination)
   loop {
     (latest, gain) = (studio.sound, (F64(@volume) / 100.0).powi(2))
-    own = studio.collect_cues()
-    await duet.run((edit it) => it.tell(own, [], gain))
+    (own, partner) = studio.collect_cues()
+    await duet.run((edit it) => it.tell(own, partner, gain))
 
     // A tab that has just been hidden gets no frame in which to tell of its hush.
     await race(

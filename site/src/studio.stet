@@ -2,7 +2,7 @@
 import ./held
 import ./rules/bend { Bend }
 import ./rules/grip { Grip, Pointer, is_freshly_pinned, is_on_knob, is_slip }
-import ./rules/instrument { Instrument }
+import ./rules/instrument { Hands, Instrument }
 import ./rules/lever
 import ./rules/moves { FrameTime, Move, longest_frame_micros, longest_take_ms }
 import ./rules/performance { Cue, Performance, Recording, Replay }
@@ -12,7 +12,9 @@ import ./rules/tuning
 import ./rules/tunes { Tune }
 import ./takes
 
-var instrument = Instrument(:carpenter, Bend { dip: 200, curl: 700 })
+const first_bend = Bend { dip: 200, curl: 700 }
+
+var instrument = Instrument(:carpenter, first_bend)
 pub var grip: Grip? = none
 
 // A tune that has ended stays here, so that the page can say how it went.
@@ -23,12 +25,17 @@ var recording: Recording? = none
 var recording_began = Clock.monotonic()
 pub var seconds_recorded = 0
 
-// The take that's running, if any.
-data Playback { id: Text, began: MonotonicTime, replay: Replay }
+// The second saw, which is heard but not drawn.
+var partner = Instrument(:carpenter, first_bend)
+
+// The ghost plays a take on the player's own saw, or else it's on the partner, to play along with.
+pub type Role = ghost | partner
+data Playback { id: Text, role: Role, began: MonotonicTime, replay: Replay }
 var playback: Playback? = none
 
 // What the take has played in this frame, until the speaker collects it.
-var cues = List<Cue>()
+var own_cues = List<Cue>()
+var partner_cues = List<Cue>()
 
 pub live aim = @instrument.aim
 pub live blade = @instrument.blade
@@ -43,6 +50,7 @@ pub live is_recording = @recording is not none
 
 // These are none unless a take is running.
 pub live playing_id = @playback?.id
+pub live playing_role = @playback?.role
 pub live playing_ms = @playback?.replay.ms
 
 // These are none unless a tune is under way.
@@ -59,8 +67,11 @@ fn make(move: Move) {
 
 fn ms_since(start: MonotonicTime) -> Int { (Clock.monotonic() - start).ms() }
 
-// Returns the sounds that are still to be heard, ending with the present one.
-pub fn collect_cues() -> List<Cue> { replace(edit @cues, []) + [Cue { sound: @sound }] }
+// Returns each saw's sounds that are still to be heard, ending with its present one.
+pub fn collect_cues() -> (List<Cue>, List<Cue>) {
+  own = replace(edit @own_cues, []) + [Cue { sound: @sound }]
+  (own, replace(edit @partner_cues, []) + [Cue { sound: @partner.sound() }])
+}
 
 // Sets the bend by any means but the knob.
 pub fn bend_to(bend: Bend) {
@@ -123,16 +134,27 @@ pub fn start_tune(tune: Tune, who: Performer) {
 
 pub fn stop_tune() { @rehearsal = none }
 
-pub fn start_take(id: Str, take performance: Performance) {
+pub fn start_take(id: Str, role: Role, take performance: Performance) {
   stop_all()
-  replay = Replay.start(performance, edit @instrument)
-  @playback = Playback { id, began: Clock.monotonic(), replay }
+  replay = match role {
+    :ghost => Replay.start(performance, edit @instrument)
+    :partner => Replay.start(performance, edit @partner)
+  }
+
+  @playback = Playback { id, role, began: Clock.monotonic(), replay }
 }
 
-pub fn stop_take() { @playback = none }
+// The player can't damp the partner, so it isn't left ringing.
+pub fn stop_take() {
+  @playback = none
+  @partner.hush()
+}
 
 pub fn start_recording() {
   take_over()
+
+  // A take that's being played along with starts again, so that the two line up.
+  if @playback.take() is some(along) { start_take(along.id, :partner, along.replay.performance) }
   @recording = Recording(@instrument)
   @recording_began = Clock.monotonic()
   @seconds_recorded = 0
@@ -152,7 +174,7 @@ pub fn stop_all() {
 // The ghost gives the saw back as soon as the player touches it.
 fn take_over() {
   if @performer == :ghost { stop_tune() }
-  stop_take()
+  if @playing_role == :ghost { stop_take() }
 }
 
 task hush_when_hidden {
@@ -173,6 +195,7 @@ fn hush() {
   }
 
   take_over()
+  stop_take()
   @instrument.hush()
   if edit @rehearsal is some(run) { run.excuse_silence() }
 }
@@ -196,18 +219,29 @@ fn time_recording() {
   if ms >= longest_take_ms { end_recording() }
 }
 
+fn advance_take() {
+  @own_cues.clear()
+  @partner_cues.clear()
+  if edit @playback is some(playback) {
+    ms = ms_since(playback.began)
+    match playback.role {
+      :ghost => @own_cues = playback.replay.advance(edit @instrument, ms)
+      :partner => @partner_cues = playback.replay.advance(edit @partner, ms)
+    }
+
+    if playback.replay.is_over() { @playback = none }
+  }
+}
+
 fn advance(micros: FrameTime) {
   // Only the ghost moves the aim by itself, and only while its tune or its take lasts.
-  claim is_ghost_playing(old @rehearsal) or old @playback is not none or @instrument.aim == old @instrument.aim
+  claim is_ghost_playing(old @rehearsal) or old @playing_role == :ghost or @instrument.aim == old @instrument.aim
 
   seconds = F64(micros) / 1e6
-  @cues.clear()
   if held.is_any_held { take_over() }
-  if edit @playback is some(playback) {
-    @cues = playback.replay.advance(edit @instrument, ms_since(playback.began))
-    if not playback.replay.is_over() { return }
-    @playback = none
-  }
+  advance_take()
+  if @playing_role != :partner { @partner.advance(Hands {}, seconds) }
+  if @playing_role == :ghost { return }
 
   if @rehearsal is some(run) and run.performer == :ghost and run.step() is some(next) {
     @instrument.aim_at(next.bend)

@@ -3,7 +3,7 @@ import page
 import widgets/toasts
 import ./rules/library { has_room, most_takes, new_take, oldest_first }
 import ./rules/performance { Performance }
-import ./studio
+import ./studio { Role }
 import ./take_files
 
 pub live entries = oldest_first(take_files.all)
@@ -30,9 +30,9 @@ pub fn keep(take recorded: Performance?) {
   take_files.put(page.uuid(), fresh)
 }
 
-pub fn play(id: Str) {
+pub fn play(id: Str, role: Role) {
   chosen = take_files.all.get(id) else return
-  studio.start_take(id, chosen.performance)
+  studio.start_take(id, role, chosen.performance)
 }
 
 pub fn rename(id: Str, typed: Str) {

@@ -2,7 +2,7 @@
 import browser
 import icons { Icon }
 import ../rules/library { Entry, clock_text, most_takes, shortened }
-import ../studio
+import ../studio { Role }
 import ../take_files
 import ../takes
 
@@ -41,7 +41,8 @@ view Row(entry: Entry) {
       <span class="take-length">{entry.length_text()}</span>
     </div>
     <div class="actions">
-      <StartButton entry={entry} verb="Hear"/>
+      <StartButton entry={entry} role={:ghost} verb="Hear"/>
+      <StartButton entry={entry} role={:partner} verb="Play along"/>
       <button
         id="rename-{entry.id}"
         class="small icon"
@@ -93,13 +94,13 @@ view NameField(entry: Entry, on.close) {
   />
 }
 
-view StartButton(entry: Entry, verb: Str) {
-  live is_running = studio.playing_id == entry.id
+view StartButton(entry: Entry, role: Role, verb: Str) {
+  live is_running = studio.playing_id == entry.id and studio.playing_role == role
   live word = if @is_running { "Stop" } else { verb }
 
   fn toggle() {
     if @is_running { return studio.stop_take() }
-    takes.play(entry.id)
+    takes.play(entry.id, role)
 
     // On a phone, the saw is above the top of the screen by now.
     Window.scroll_into_view("scene")
@@ -117,7 +118,13 @@ view StartButton(entry: Entry, verb: Str) {
 
 pub view TakeProgress(entry: Entry, ms: Int) {
   <div class="playback">
-    <p role="status">"The ghost is playing {entry.name}."</p>
+    <p role="status">
+      if studio.playing_role == :ghost {
+        "The ghost is playing {entry.name}."
+      } else {
+        "Playing along with {entry.name}."
+      }
+    </p>
     <progress aria-label="How far the take has got" max={entry.length_ms} value={ms}></progress>
     <span class="position">"{clock_text(ms / 1000)} of {entry.length_text()}"</span>
   </div>
