@@ -1,9 +1,11 @@
 // What the player can do with takes.
 import page
 import widgets/toasts
+import worker
 import ./rules/library { has_room, most_takes, new_take, oldest_first }
 import ./rules/performance { Performance }
 import ./studio { Role }
+import ./synth/wav
 import ./take_files
 
 pub live entries = oldest_first(take_files.all)
@@ -33,6 +35,17 @@ pub fn keep(take recorded: Performance?) {
 pub fn play(id: Str, role: Role) {
   chosen = take_files.all.get(id) else return
   studio.start_take(id, role, chosen.performance)
+}
+
+pub action download(id: Text) {
+  skip if running for id
+
+  chosen = copy take_files.all.get(id) else return
+  if await worker.run(() => wav.render(chosen.performance)) is some(bytes) {
+    Files.download(Files.from_bytes("{chosen.name}.wav", "audio/wav", bytes))
+  } else {
+    toasts.show("The file for {chosen.name} couldn't be made. Try again.", kind: :warning)
+  }
 }
 
 pub fn rename(id: Str, typed: Str) {

@@ -10,6 +10,7 @@ li + li { margin-top: 0.5rem; padding-top: 0.4rem; border-top: 1px solid var(--l
 .title { display: flex; align-items: center; gap: 0.4rem; height: 1.9rem }
 input { height: 100%; min-height: 0; padding-block: 0 }
 .take-name, input { flex: 1; min-width: 0; overflow: hidden; text-overflow: ellipsis; white-space: nowrap }
+.making { color: var(--lamp); font-size: 0.8rem }
 .take-length, .position { color: var(--mist); font-variant-numeric: tabular-nums }
 
 .actions { display: flex; gap: 0.4rem }

@@ -30,6 +30,7 @@ pub view TakeList() {
 
 view Row(entry: Entry) {
   var is_renaming = false
+  live is_making_file = takes.download.running_for(entry.id)
 
   <li>
     <div class="title">
@@ -38,11 +39,23 @@ view Row(entry: Entry) {
       } else {
         <span class="take-name">{entry.name}</span>
       }
+      <span role="status" class="making">
+        if @is_making_file { "Making the file…" }
+      </span>
       <span class="take-length">{entry.length_text()}</span>
     </div>
     <div class="actions">
       <StartButton entry={entry} role={:ghost} verb="Hear"/>
       <StartButton entry={entry} role={:partner} verb="Play along"/>
+      <button
+        class="small icon"
+        title="Download"
+        aria-label="Download {entry.name}"
+        aria-busy={@is_making_file}
+        on.click={takes.download(entry.id)}
+      >
+        <Icon name={icons.download}/>
+      </button>
       <button
         id="rename-{entry.id}"
         class="small icon"

@@ -1,9 +1,10 @@
 import test_tabs { BrowserTab, css, wait }
 import ../helpers {
-  is_bowing, is_recording, is_sounding, open_at, record_a_strike, record_the_glide,
+  choose_saw, is_bowing, is_recording, is_sounding, open_at, record_a_strike, record_the_glide,
   saw_and_settings, take_list, text_of,
 }
 import ../speaker { Audio }
+import ../synth/listening { excerpt, peak, seconds_of, strength }
 
 with test_tabs, Audio = helpers.Muted {}
 
@@ -96,4 +97,27 @@ test "Undo is refused if the last place has gone to a take or a recording" {
   expect tab.is_visible("There's no room to bring back Take 3.")
   tab.press("escape")
   expect names(tab) == "Take 1, Take 2, Take 4, Take 5, Take 6, Take 7, Take 8, Take 3"
+}
+
+test "a download is the same file, whatever the volume and whatever is playing" {
+  set_time_limit(120s)
+  tab = open_at(15)
+  record_the_glide(tab)
+  tab.type("Volume", "0")
+  tab.click("Download Take 1")
+  expect text_of(tab, ".making") == "Making the file…"
+  wait(500ms)
+  expect not tab.has_text(css(".takes"), "Making")
+  tab.type("Volume", "100")
+  choose_saw(tab, "Tenon")
+  tab.key_down("space")
+  tab.click("Download Take 1")
+  wait(500ms)
+  [first, second] = tab.downloads() else panic("there aren't two files")
+  expect first.name == "Take 1.wav" and first == second and is_bowing(tab)
+  file = first.body
+  end = seconds_of(file)
+  expect peak(excerpt(file, 0.0, 0.9)) == 0.0 and peak(excerpt(file, end - 0.1, end)) == 0.0
+  expect strength(excerpt(file, 2.0, 2.2), 742.2, 44_100.0) > 0.2 and 14.0 < end < 19.0
+  expect strength(excerpt(file, 4.0, 4.2), 824.1, 44_100.0) > 0.1
 }

@@ -14,3 +14,14 @@ pub fn strength(samples: [F64], hertz: F64, sample_rate: F64) -> F64 {
 
   2.0 * (along * along + across * across).sqrt() / F64(samples.size)
 }
+
+// One channel of a WAV file, between two times.
+pub fn excerpt(file: [u8], from: F64, to: F64, channel: Int = 0) -> List<F64> {
+  first = (from * 44_100.0).to_int_clamped()
+  List.filled_by(((to - from) * 44_100.0).to_int_clamped(), i => {
+    word = file.le16(44 + 4 * (first + i) + 2 * channel) else panic("the file ends too soon")
+    F64(i16.wrap(word)) / 32_767.0
+  })
+}
+
+pub fn seconds_of(file: [u8]) -> F64 { F64(file.size - 44) / 4.0 / 44_100.0 }
