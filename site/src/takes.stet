@@ -27,9 +27,7 @@ pub action toggle_recording() {
 // Takes what a recording came to, which is none if nothing sounded.
 pub fn keep(take recorded: Performance?) {
   performance = recorded else return toasts.show("Nothing sounded, so the take wasn't kept.")
-  fresh = new_take(@entries, performance, Clock.now())
-  toasts.show("Kept {fresh.name}.")
-  take_files.put(page.uuid(), fresh)
+  take_files.put(page.uuid(), new_take(@entries, performance, Clock.now()))
 }
 
 pub fn play(id: Str, role: Role) {
