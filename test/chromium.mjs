@@ -35,7 +35,7 @@ async function openTab(browser) {
 }
 
 function controlsOf(send) {
-  const run = async (expression) => (await send("Runtime.evaluate", { expression }))?.result.value;
+  const run = async (expression) => (await send("Runtime.evaluate", { expression, awaitPromise: true }))?.result.value;
   const key = (type, key, code) => send("Input.dispatchKeyEvent", { type, key, code, text: key });
   const press = (name, code) => key("keyDown", name, code).then(() => key("keyUp", name, code));
   async function expectSoon(expression, step = () => {}) {
@@ -58,16 +58,16 @@ await once(server, "listening");
 server.unref();
 export const url = `http://127.0.0.1:${server.address().port}/`;
 
-const profile = fs.mkdtempSync(path.join(os.tmpdir(), "singing-saw-"));
+export const profile = fs.mkdtempSync(path.join(os.tmpdir(), "singing-saw-"));
 process.on("exit", () => fs.rmSync(profile, { recursive: true, force: true, maxRetries: 10 }));
 
 // Starts the browser, gives `steps` the controls of a blank tab, and then closes it, or with
 // `crashes`, kills its process group. A later call in the same script finds what it left on the disk.
-export async function inChromium(steps, { crashes = false } = {}) {
+export async function inChromium(steps, { crashes = false, timeout = 4 * patienceMs } = {}) {
   const flags = ["--headless", "--mute-audio", "--remote-debugging-pipe", `--user-data-dir=${profile}`];
   if (process.getuid?.() === 0) flags.push("--no-sandbox");
   const stdio = ["ignore", "ignore", "ignore", "pipe", "pipe"];
-  const browser = spawn(chromium, flags, { stdio, detached: crashes, timeout: 4 * patienceMs });
+  const browser = spawn(chromium, flags, { stdio, detached: crashes, timeout });
   const closed = once(browser, "close");
   const send = await openTab(browser);
   try {

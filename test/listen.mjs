@@ -3,30 +3,7 @@
 // the audio thread, so this is what checks that the note that's shown is the one that sounds.
 import assert from "node:assert";
 import { inChromium, url } from "./chromium.mjs";
-
-// This runs in the page, and puts a meter on whatever is connected to the speakers.
-function addMeter() {
-  const connect = AudioNode.prototype.connect;
-  AudioNode.prototype.connect = function (target) {
-    const meter = new AnalyserNode(this.context, { fftSize: 16384, smoothingTimeConstant: 0 });
-    if (target === this.context.destination) connect.call(this, meter);
-    window.audioTime = () => meter.context.currentTime;
-    window.loudest = (fromHertz = 0) => {
-      const bins = new Float32Array(meter.frequencyBinCount);
-      meter.getFloatFrequencyData(bins);
-      bins.fill(-Infinity, 0, (fromHertz * meter.fftSize) / meter.context.sampleRate);
-      const decibels = Math.max(...bins);
-      return { decibels, hertz: (bins.indexOf(decibels) * meter.context.sampleRate) / meter.fftSize };
-    };
-    return connect.call(this, target);
-  };
-  window.hears = (low, high) => {
-    const { decibels, hertz } = loudest();
-    return decibels > -50 && low < hertz && hertz < high;
-  };
-  window.slide = (id, value) =>
-    Object.assign(document.getElementById(id), { value }).dispatchEvent(new Event("input", { bubbles: true }));
-}
+import { addMeter } from "./meter.mjs";
 
 async function play({ send, run, key, press, expectSoon }) {
   const strike = () => press("s", "KeyS");
