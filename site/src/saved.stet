@@ -29,6 +29,7 @@ pub fn press(pad: Pad) {
     studio.aim == bend
       and studio.saw == old studio.saw
       and not is_ghost_playing(studio.rehearsal)
+      and studio.playing_role != :ghost
       and is_freshly_pinned(studio.grip)
   }
 

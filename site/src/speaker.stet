@@ -46,12 +46,7 @@ task speak {
 
   audio = @context else return
   sample_rate = F64(audio.sample_rate)
-  var (node, duet) = await sound.keep(
-    audio,
-    () => Duet(sample_rate),
-    Duet.fill,
-    channels: 2,
-  ) else {
+  var (node, duet) = await sound.keep(audio, () => Duet(sample_rate), Duet.fill, channels: 2) else {
     @has_failed = true
     return
   }

@@ -33,6 +33,8 @@ pub type Role = ghost | partner
 data Playback { id: Text, role: Role, began: MonotonicTime, replay: Replay }
 var playback: Playback? = none
 
+spec fn is_ghost_replaying(running: Playback?) -> Bool { running is some(it) and it.role == :ghost }
+
 // What the take has played in this frame, until the speaker collects it.
 var own_cues = List<Cue>()
 var partner_cues = List<Cue>()
@@ -59,6 +61,8 @@ pub live performer = if @step is none { none } else { @rehearsal?.performer }
 
 // All that the player does to the saw comes through here, so that a recording misses none of it.
 fn make(move: Move) {
+  claim @instrument.aim == (if move is :aim_at(bend) { bend } else { old @instrument.aim })
+
   move.make_on(edit @instrument)
   if edit @recording is some(recording) {
     recording.add(ms_since(@recording_began), move, @instrument.sound())
@@ -77,6 +81,7 @@ pub fn collect_cues() -> (List<Cue>, List<Cue>) {
 pub fn bend_to(bend: Bend) {
   claim @instrument.aim == bend and @instrument.blade.saw == old @instrument.blade.saw
   claim not is_ghost_playing(@rehearsal) and is_freshly_pinned(@grip)
+  claim @playing_role != :ghost
 
   take_over()
   make(:aim_at(bend))
@@ -127,6 +132,8 @@ pub fn take_up(chosen: Saw) {
 }
 
 pub fn start_tune(tune: Tune, who: Performer) {
+  claim @playback is none and (who == :player or @recording is none)
+
   if who == :ghost { end_recording() }
   stop_take()
   @rehearsal = Rehearsal(tune, @saw, who)
@@ -135,6 +142,9 @@ pub fn start_tune(tune: Tune, who: Performer) {
 pub fn stop_tune() { @rehearsal = none }
 
 pub fn start_take(id: Str, role: Role, take performance: Performance) {
+  claim @rehearsal is none and @recording is none
+  claim is_ghost_replaying(@playback) == (role == :ghost)
+
   stop_all()
   replay = match role {
     :ghost => Replay.start(performance, edit @instrument)
@@ -151,28 +161,37 @@ pub fn stop_take() {
 }
 
 pub fn start_recording() {
+  claim not is_ghost_playing(@rehearsal) and not is_ghost_replaying(@playback)
+
   take_over()
 
   // A take that's being played along with starts again, so that the two line up.
-  if @playback.take() is some(along) { start_take(along.id, :partner, along.replay.performance) }
+  if copy @playback is some(along) { start_take(along.id, :partner, along.replay.performance) }
   @recording = Recording(@instrument)
   @recording_began = Clock.monotonic()
   @seconds_recorded = 0
 }
 
 pub fn end_recording() {
-  ended = @recording.take() else return
-  takes.keep(ended.finish(ms_since(@recording_began)))
+  claim @recording is none
+
+  if @recording is some(recording) { takes.keep(recording.finish(ms_since(@recording_began))) }
+  @recording = none
 }
 
 pub fn stop_all() {
+  claim @rehearsal is none and @playback is none and @recording is none
+
+  end_recording()
   stop_tune()
   stop_take()
-  end_recording()
 }
 
 // The ghost gives the saw back as soon as the player touches it.
 fn take_over() {
+  claim not is_ghost_playing(@rehearsal) and not is_ghost_replaying(@playback)
+  claim identical(@instrument, old @instrument)
+
   if @performer == :ghost { stop_tune() }
   if @playing_role == :ghost { stop_take() }
 }
@@ -190,6 +209,7 @@ task hush_when_hidden {
 fn hush() {
   claim @instrument.level == 0.0 and @instrument.clanks == old @instrument.clanks
   claim @instrument.aim == old @instrument.aim and not is_ghost_playing(@rehearsal)
+  claim @playback is none and @partner.level == 0.0 and @partner.clanks == old @partner.clanks
   claim if old @rehearsal is some(run) and run.performer == :player {
     @rehearsal?.at == run.at and @rehearsal?.breaks == run.breaks
   }
@@ -220,27 +240,41 @@ fn time_recording() {
 }
 
 fn advance_take() {
+  // A take that's played along with never touches the player's saw.
+  claim is_ghost_replaying(old @playback) or identical(@instrument, old @instrument)
+  claim not is_ghost_replaying(@playback) or is_ghost_replaying(old @playback)
+
   @own_cues.clear()
   @partner_cues.clear()
   if edit @playback is some(playback) {
     ms = ms_since(playback.began)
-    match playback.role {
-      :ghost => @own_cues = playback.replay.advance(edit @instrument, ms)
-      :partner => @partner_cues = playback.replay.advance(edit @partner, ms)
+    if playback.role == :ghost {
+      @own_cues = playback.replay.advance(edit @instrument, ms)
+    } else {
+      @partner_cues = playback.replay.advance(edit @partner, ms)
     }
 
     if playback.replay.is_over() { @playback = none }
   }
 }
 
+// Between takes, nobody's hands are on the partner.
+fn ring_out(seconds: F64) {
+  if @playing_role != :partner { @partner.advance(Hands {}, seconds) }
+}
+
 fn advance(micros: FrameTime) {
   // Only the ghost moves the aim by itself, and only while its tune or its take lasts.
-  claim is_ghost_playing(old @rehearsal) or old @playing_role == :ghost or @instrument.aim == old @instrument.aim
+  claim is_ghost_playing(old @rehearsal)
+    or is_ghost_replaying(old @playback)
+    or @instrument.aim == old @instrument.aim
 
   seconds = F64(micros) / 1e6
   if held.is_any_held { take_over() }
   advance_take()
-  if @playing_role != :partner { @partner.advance(Hands {}, seconds) }
+  prove is_ghost_replaying(old @playback) or @instrument.aim == old @instrument.aim
+  prove is_ghost_playing(old @rehearsal) or not is_ghost_playing(@rehearsal)
+  ring_out(seconds)
   if @playing_role == :ghost { return }
 
   if @rehearsal is some(run) and run.performer == :ghost and run.step() is some(next) {

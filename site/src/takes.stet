@@ -1,7 +1,7 @@
 // What the player can do with takes.
 import page
-import widgets/toasts
 import worker
+import widgets/toasts
 import ./rules/library { has_room, most_takes, new_take, oldest_first }
 import ./rules/performance { Performance }
 import ./studio { Role }
@@ -20,7 +20,10 @@ pub action toggle_recording() {
   } else if has_room(@entries.size, false) {
     studio.start_recording()
   } else {
-    toasts.show("There's room for only {most_takes} takes. Delete one to record another.", kind: :warning)
+    toasts.show(
+      "There's room for only {most_takes} takes. Delete one to record another.",
+      kind: :warning,
+    )
   }
 }
 

@@ -55,7 +55,10 @@ fn advice() -> Str {
     return "Watch the bow chase the spot. Drag the knob to take over."
   }
 
-  if studio.playing_role == :ghost { return "This is how you played it. Drag the knob to take over." }
+  if studio.playing_role == :ghost {
+    return "This is how you played it. Drag the knob to take over."
+  }
+
   spot = studio.blade.spot else return advice_without_spot()
   if studio.is_scraping {
     return if spot.place > studio.bow.place {

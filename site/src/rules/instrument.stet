@@ -86,12 +86,17 @@ pub fn Instrument.pose(self) -> Pose {
 // Hushes whatever was sounding, and goes on from the pose, with no knock or clank.
 pub fn Instrument.resume(edit self, pose: Pose) {
   claim @strikes == old @strikes and @clanks == old @clanks and @hushes != old @hushes
+  claim identical(@blade, Blade(pose.saw, pose.bend))
+  claim @aim == pose.aim and @hand == pose.hand and identical(@bow, pose.bow)
+  claim (@blade.spot is none and pose.level != 0.0) or identical(@level, pose.level)
+  claim identical(@seconds_alive, pose.seconds_alive)
+    and identical(@seconds_trembling, pose.seconds_trembling)
 
   blade = Blade(pose.saw, pose.bend)
   self = Instrument {
     aim: pose.aim,
     hand: pose.hand,
-    level: if blade.spot is none { 0.0 } else { pose.level },
+    level: if blade.spot is none and pose.level != 0.0 { 0.0 } else { pose.level },
     blade,
     bow: pose.bow,
     seconds_alive: pose.seconds_alive,
@@ -99,6 +104,35 @@ pub fn Instrument.resume(edit self, pose: Pose) {
     strikes: @strikes,
     clanks: @clanks,
     hushes: @hushes +% 1,
+  }
+}
+
+pub fn resumed(take instrument: Instrument, pose: Pose) -> Instrument {
+  instrument.resume(pose)
+  instrument
+}
+
+// The same instrument in every way, but with more blows and hushes behind it.
+pub spec fn Instrument.recounted(self, strikes: u32, clanks: u32, hushes: u32) -> Instrument {
+  Instrument {
+    ..self,
+    strikes: @strikes +% strikes,
+    clanks: @clanks +% clanks,
+    hushes: @hushes +% hushes,
+  }
+}
+
+// A pose leaves nothing out.
+pub proof fn resumes_exactly(player: Instrument, stage: Instrument) {
+  claim if resumed(stage, player.pose()) returns start {
+    identical(
+      start,
+      player.recounted(
+        start.strikes -% player.strikes,
+        start.clanks -% player.clanks,
+        start.hushes -% player.hushes,
+      ),
+    )
   }
 }
 
@@ -182,6 +216,10 @@ pub fn Instrument.advance(edit self, hands: Hands, seconds: F64) {
   spec is_bow_landing = hands.is_bowing and not old @bow.is_drawn
   claim (@clanks != old @clanks)
     == (not curves_both_ways(@blade.points) and (is_bow_landing or old @level != 0.0))
+  claim if @blade.spot is none {
+    @clanks == old @clanks +% one_if(is_bow_landing) +% one_if(old @level != 0.0)
+  }
+
   claim @bow.is_drawn == hands.is_bowing and @strikes == old @strikes
 
   // Only a bow that's drawn near the sweet spot can start a note, or make one louder.
@@ -205,6 +243,10 @@ pub fn Instrument.advance(edit self, hands: Hands, seconds: F64) {
 
   if @blade.spot is some(spot) { @level = level_after(@level, spot, @bow, seconds) }
   @seconds_alive = if @level > 0.0 { @seconds_alive + seconds } else { 0.0 }
+}
+
+spec fn one_if(is_so: Bool) -> u32 {
+  if is_so { 1 } else { 0 }
 }
 
 // A note that's dying falls to a hundredth or less in each of its `rings`.

@@ -26,11 +26,18 @@ pub fn oldest_first(takes: Map<Text, Take>) -> List<Entry> {
 
 // A new take comes last, even if the clock has been put back.
 pub fn new_take(entries: [Entry], take performance: Performance, now: Moment) -> Take {
+  claim every entry in entries { result.name != entry.name and result.rank > entry.rank }
+
   last = entries.map(entry => entry.rank).max() else 0
   Take { name: "Take {free_number(entries)}", rank: max(now.ms(), last + 1), performance }
 }
 
 fn free_number(entries: [Entry]) -> Int {
+  claim result >= 1 and every entry in entries { entry.name != "Take {result}" }
+  claim every lower in 1..result {
+    any entry in entries { entry.name == "Take {lower}" }
+  }
+
   var number = 1
   while entries.any(entry => entry.name == "Take {number}") { number += 1 }
   number
@@ -41,6 +48,8 @@ pub fn shortened(typed: Str) -> Str { unicode.first_graphemes(typed, longest_nam
 
 // A blank name leaves the old one.
 pub fn Take.rename(edit self, typed: Str) {
+  claim identical(self, Take { ..old self, name: @name })
+
   name = shortened(unicode.trim(typed))
   if not name.is_empty() { @name = name }
 }

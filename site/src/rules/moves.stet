@@ -17,11 +17,53 @@ pub type FrameTime = Int where 0 <= it <= longest_frame_micros
 pub type Move = strike | take_up(Saw) | aim_at(Bend) | frame(Hands, FrameTime)
 
 pub fn Move.make_on(self, edit instrument: Instrument) {
+  claim instrument.aim == (if self is :aim_at(bend) { bend } else { old instrument.aim })
+
   match self {
     :strike => instrument.strike()
     :take_up(saw) => instrument.take_up(saw)
     :aim_at(bend) => instrument.aim_at(bend)
     :frame(hands, micros) => instrument.advance(hands, F64(micros) / 1e6)
+  }
+}
+
+pub fn after(take instrument: Instrument, move: Move) -> Instrument {
+  move.make_on(edit instrument)
+  instrument
+}
+
+pub proof fn counts_change_nothing(
+  instrument: Instrument,
+  move: Move,
+  strikes: u32,
+  clanks: u32,
+  hushes: u32,
+) {
+  claim if after(instrument, move) returns next {
+    if after(instrument.recounted(strikes, clanks, hushes), move) returns other {
+      identical(other, next.recounted(strikes, clanks, hushes))
+    }
+  }
+
+  if after(instrument, move) returns next
+      and after(instrument.recounted(strikes, clanks, hushes), move) returns other {
+    match move {
+      :strike => {
+        prove identical(other, next.recounted(strikes, clanks, hushes))
+      }
+      :aim_at(_) => {
+        prove identical(other, next.recounted(strikes, clanks, hushes))
+      }
+      :take_up(_) => {
+        prove identical(other, next.recounted(strikes, clanks, hushes))
+      }
+      :frame(_, _) => {
+        prove identical(other.blade, next.blade)
+        prove identical(other.bow, next.bow)
+        prove identical(other.level, next.level)
+        prove other.clanks == next.clanks +% clanks
+      }
+    }
   }
 }
 

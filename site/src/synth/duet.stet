@@ -68,11 +68,13 @@ pub fn Duet.fill(edit self, edit block: [F32]) {
 
 // Only a sum that's louder than either saw is rounded off, so one saw alone is left as it is.
 fn together(own: F64, partner: F64) -> F64 {
+  claim if own.abs() <= 1.0 and partner.abs() <= 1.0 { result.abs() <= 1.0 }
+  claim if own.abs() <= 1.0 and partner == 0.0 { result == own }
+
   sum = own + partner
   knee = max(loud, max(own.abs(), partner.abs()))
   excess = sum.abs() - knee
   if excess <= 0.0 { return sum }
-  room = 1.0 - knee
-  size = knee + room * (excess / (excess + room))
+  size = 1.0 - (1.0 - knee) / (1.0 + excess / (1.0 - loud))
   if sum < 0.0 { -size } else { size }
 }
