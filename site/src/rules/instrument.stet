@@ -107,6 +107,7 @@ pub fn Instrument.resume(edit self, pose: Pose) {
   }
 }
 
+// This is `resume` in a form that a claim can call.
 pub fn resumed(take instrument: Instrument, pose: Pose) -> Instrument {
   instrument.resume(pose)
   instrument

@@ -27,11 +27,13 @@ pub fn Move.make_on(self, edit instrument: Instrument) {
   }
 }
 
+// This is `make_on` in a form that a claim can call.
 pub fn after(take instrument: Instrument, move: Move) -> Instrument {
   move.make_on(edit instrument)
   instrument
 }
 
+// What a move does doesn't depend on how many blows came before it.
 pub proof fn counts_change_nothing(
   instrument: Instrument,
   move: Move,
@@ -47,23 +49,9 @@ pub proof fn counts_change_nothing(
 
   if after(instrument, move) returns next
       and after(instrument.recounted(strikes, clanks, hushes), move) returns other {
-    match move {
-      :strike => {
-        prove identical(other, next.recounted(strikes, clanks, hushes))
-      }
-      :aim_at(_) => {
-        prove identical(other, next.recounted(strikes, clanks, hushes))
-      }
-      :take_up(_) => {
-        prove identical(other, next.recounted(strikes, clanks, hushes))
-      }
-      :frame(_, _) => {
-        prove identical(other.blade, next.blade)
-        prove identical(other.bow, next.bow)
-        prove identical(other.level, next.level)
-        prove other.clanks == next.clanks +% clanks
-      }
-    }
+    prove identical(other.blade, next.blade) by { cases move }
+    prove identical(other.bow, next.bow) and identical(other.level, next.level) by { cases move }
+    prove other.clanks == next.clanks +% clanks by { cases move }
   }
 }
 
