@@ -1,6 +1,6 @@
 // What's on the screen, in windows of different sizes.
 import test_tabs { BoundingBox, BrowserTab, css, open_tab, wait }
-import ./helpers { center_of, is_sounding, set_bend, text_of }
+import ./helpers { center_of, is_sounding, record_a_strike, set_bend, text_of }
 import ./rules/vector { Vector }
 import ./speaker { Audio }
 
@@ -37,8 +37,8 @@ test "on a phone that's held sideways, two fingers can play with no scrolling" {
 }
 
 // The stage's box holds all of the saw and its frets.
-const parts =
-  ".stage, .rehearsal p, .rehearsal li, .note, .cents, .readout dl, .advice, .keys button"
+const parts = ".stage, .rehearsal p, .rehearsal li, .playback > *, "
+  + ".note, .cents, .readout dl, .advice, .keys button"
 
 fn expect_all_in_view(tab: BrowserTab, width: Int, height: Int) {
   boxes = tab.bounding_boxes(css(parts))
@@ -119,4 +119,25 @@ test "on a phone, the Record button and its time are on screen with the saw" {
   boxes = tab.bounding_boxes(css(".stage, .keys button, .time"))
   expect boxes.all(box => is_within(box, width, height))
   expect not tab.overflows_horizontally(css("html, .keys button"))
+}
+
+test "a take with a long name shows its progress on a phone, and moves none of the keys" {
+  set_time_limit(120s)
+  tab = open_tab("/")
+  tab.set_frame_rate(4)
+  record_a_strike(tab)
+  name = "W".repeat(40)
+  tab.click("Rename Take 1")
+  tab.type("The take's name", name)
+  tab.press("enter")
+  for (width, height) in [(667, 375), (568, 320), (390, 844)] {
+    tab.resize(width, height)
+    tab.click("Hear {name}")
+    keys = tab.bounding_boxes(css(".keys button"))
+    if width > height { expect_all_in_view(tab, width, height) }
+    expect tab.bounding_boxes(css(".playback > *")).all(box => is_within(box, width, height))
+    expect not tab.overflows_horizontally(css("html"))
+    tab.press("escape")
+    expect tab.bounding_boxes(css(".keys button")) == keys
+  }
 }
