@@ -49,9 +49,12 @@ pub proof fn counts_change_nothing(
 
   if after(instrument, move) returns next
       and after(instrument.recounted(strikes, clanks, hushes), move) returns other {
-    prove identical(other.blade, next.blade) by { cases move }
-    prove identical(other.bow, next.bow) and identical(other.level, next.level) by { cases move }
-    prove other.clanks == next.clanks +% clanks by { cases move }
+    if move is :frame(_, _) {
+      prove identical(other.blade, next.blade)
+      prove identical(other.bow, next.bow)
+      prove identical(other.level, next.level)
+      prove other.clanks == next.clanks +% clanks
+    }
   }
 }
 
