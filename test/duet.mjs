@@ -32,7 +32,7 @@ async function play({ send, run, key, press, expectSoon }) {
   await key("keyUp", " ", "Space");
   await pressRecord();
   await strike();
-  await listenFor(1);
+  await listenFor(3);
   await run("slide('curl', 0)");
   await listenFor(3);
   await pressRecord();
