@@ -62,6 +62,11 @@ aside button[aria-pressed="true"] { border-color: var(--spirit); background: #14
 
 dialog, .toast { border-color: var(--line); background: #121936 }
 
+/* The pads are in the corner where toasts usually go, so these lie over the tunes. */
+@media (width >= 60rem) {
+  .toasts { --toasts-inset: 1rem 1rem auto auto }
+}
+
 /* A narrow window has no empty corners, so the parts go one below another. */
 @media (width < 60rem) {
   main { display: block; height: auto }

@@ -1,6 +1,6 @@
 // What's on the screen, in windows of different sizes.
 import test_tabs { BoundingBox, BrowserTab, css, open_tab, wait }
-import ./helpers { center_of, is_sounding, record_a_strike, set_bend, text_of }
+import ./helpers { center_of, is_sounding, open_at, record_a_strike, set_bend, text_of }
 import ./rules/vector { Vector }
 import ./speaker { Audio }
 
@@ -140,4 +140,65 @@ test "a take with a long name shows its progress on a phone, and moves none of t
     tab.press("escape")
     expect tab.bounding_boxes(css(".keys button")) == keys
   }
+}
+
+fn expect_saws_and_pads_in_view(tab: BrowserTab) {
+  boxes = tab.bounding_boxes(css(".saws button, .pad"))
+  expect boxes.size == 12 and boxes.all(box => is_within(box, 1280, 800))
+  if tab.count(css(".toast")) > 0 {
+    expect not tab.bounding_boxes(css(".toast")).any(toast => boxes.any(box => box.overlaps(toast)))
+  }
+}
+
+fn expect_last_take_in_view(tab: BrowserTab) {
+  (list, row) = (tab.bounding_box(css(".takes ol")), tab.bounding_box(css(".takes li:last-child")))
+  expect list.y <= row.y + 0.5 and row.y + row.height <= list.y + list.height + 0.5
+  expect is_within(list, 1280, 800)
+  expect not tab.bounding_boxes(css(".keys button")).any(key => key.overlaps(row))
+}
+
+test "at 1280 by 800, the saws, the pads and the take that was just kept are always in view" {
+  set_time_limit(120s)
+  tab = open_at(4)
+  expect_saws_and_pads_in_view(tab)
+  for number in 1..=8 {
+    if number == 8 { tab.click("Hear Take 1") }
+    record_a_strike(tab)
+    expect text_of(tab, ".takes small, .takes li:last-child .take-name")
+      == "{number} of 8 | Take {number}"
+    expect_last_take_in_view(tab)
+    expect_saws_and_pads_in_view(tab)
+  }
+
+  // A click fails if its button can't be reached. Each Undo and the refusal of R come in a toast.
+  tab.press("r")
+  expect_saws_and_pads_in_view(tab)
+  for number in 1..=8 {
+    for verb in ["Hear", "Play along", "Rename", "Delete"] { tab.click("{verb} Take {number}") }
+    expect_saws_and_pads_in_view(tab)
+    tab.click("Undo")
+    tab.hover("Download Take {number}")
+  }
+}
+
+test "warnings about takes leave the pads in view, and a new take's own warning shows" {
+  set_time_limit(120s)
+  tab = open_at(4)
+  tab.store_file("takes/damaged", "null".bytes)
+  tab.reload()
+  for _ in 0..3 { record_a_strike(tab) }
+  tab.set_storage_full(true)
+  record_a_strike(tab)
+  expect tab.count(css(".takes .warning")) == 2
+  expect_last_take_in_view(tab)
+  expect_saws_and_pads_in_view(tab)
+}
+
+test "on a phone, keeping a take doesn't scroll the saw away" {
+  (width, height) = each((667, 375), (390, 844))
+  tab = open_at(4)
+  tab.resize(width, height)
+  stage = tab.bounding_box(css(".stage"))
+  for _ in 0..4 { record_a_strike(tab) }
+  expect tab.count(css(".take-name")) == 4 and tab.bounding_box(css(".stage")) == stage
 }

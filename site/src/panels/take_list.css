@@ -6,6 +6,13 @@ ol { margin: 0; padding: 0; list-style: none }
 li { display: grid; grid-template-columns: minmax(0, 1fr); gap: 0.25rem; margin: 0 }
 li + li { margin-top: 0.5rem; padding-top: 0.4rem; border-top: 1px solid var(--line) }
 
+/* Beside the stage, a long list scrolls by itself, and leaves the saws and the pads in view. The
+   padding is room for a button's focus ring. */
+@media (width >= 60rem) {
+  .takes { display: flex; flex-direction: column; max-height: max(15rem, 100dvh - 35rem) }
+  ol { margin: -0.25rem; padding: 0.25rem; overflow-y: auto; scrollbar-width: thin }
+}
+
 /* A name and its field take the same room, so that leaving the field moves nothing under a click. */
 .title { display: flex; align-items: center; gap: 0.4rem; height: 1.9rem }
 input { height: 100%; min-height: 0; padding-block: 0 }

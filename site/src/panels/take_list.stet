@@ -32,7 +32,7 @@ view Row(entry: Entry) {
   var is_renaming = false
   live is_making_file = takes.download.running_for(entry.id)
 
-  <li>
+  <li on.mount={scroll_list_to(element)}>
     <div class="title">
       if @is_renaming {
         <NameField entry={entry} on.close={@is_renaming = false}/>
@@ -75,9 +75,17 @@ view Row(entry: Entry) {
       </button>
     </div>
     if take_files.refused.has(entry.id) {
-      <p class="warning">"Not stored. You can play and download it until you close the page."</p>
+      <p class="warning" on.mount={scroll_list_to(element)}>
+        "Not stored. You can play and download it until you close the page."
+      </p>
     }
   </li>
+}
+
+// `scroll_into_view` would move the page too, and take a phone's saw from under the player's hand.
+fn scroll_list_to(part: HTMLElement) {
+  (some(list), some(row)) = (part.closest("ol"), part.closest("li")) else return
+  list.scroll_top += row.get_bounding_client_rect().top - list.get_bounding_client_rect().top
 }
 
 // Enter or leaving the field keeps what was typed, and Escape doesn't.
