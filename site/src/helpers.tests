@@ -47,6 +47,21 @@ pub fn hold(tab: BrowserTab, key: Str, time: Duration) {
   tab.key_up(key)
 }
 
+pub fn millimeters_a_pixel(tab: BrowserTab) -> F64 {
+  box = tab.bounding_box(css(".stage"))
+  max(880.0 / box.width, 715.0 / box.height)
+}
+
+pub fn point_to(tab: BrowserTab, point: Vector) { tab.point_at(css(".stage"), point.x, point.y) }
+
+// Returns where the knob was taken.
+pub fn hold_knob(tab: BrowserTab) -> Vector {
+  knob = center_of(tab, ".knob")
+  point_to(tab, knob)
+  tab.pointer_down()
+  knob
+}
+
 pub fn is_sounding(tab: BrowserTab) -> Bool { tab.count(css(".alive")) == 1 }
 
 pub fn is_bowing(tab: BrowserTab) -> Bool {

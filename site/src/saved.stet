@@ -35,7 +35,7 @@ pub fn press(pad: Pad) {
 
   (saw, aim) = (studio.saw, studio.aim)
   if @shelf.get(saw, pad) is some(bend) {
-    studio.bend_to(bend)
+    studio.settle_on(bend)
   } else {
     _ = @slot.change(it => it.save(saw, pad, aim))
   }

@@ -8,6 +8,7 @@ import ./rules/moves { FrameTime, Move, longest_frame_micros, longest_take_ms }
 import ./rules/performance { Cue, Performance, Recording, Replay }
 import ./rules/rehearsal { Performer, Rehearsal, is_ghost_playing }
 import ./rules/saw { Saw }
+import ./rules/tuner { Tuner }
 import ./rules/tuning
 import ./rules/tunes { Tune }
 import ./takes
@@ -16,6 +17,7 @@ const first_bend = Bend { dip: 200, curl: 700 }
 
 var instrument = Instrument(:carpenter, first_bend)
 pub var grip: Grip? = none
+pub var tuner = Tuner.off
 
 // A tune that has ended stays here, so that the page can say how it went.
 pub var rehearsal: Rehearsal? = none
@@ -63,7 +65,9 @@ pub live performer = if @step is none { none } else { @rehearsal?.performer }
 fn make(move: Move) {
   claim @instrument.aim == (if move is :aim_at(bend) { bend } else { old @instrument.aim })
 
+  before = (@saw, @aim)
   move.make_on(edit @instrument)
+  if (@saw, @aim) != before { @tuner.restart(Clock.monotonic()) }
   if edit @recording is some(recording) {
     recording.add(ms_since(@recording_began), move, @instrument.sound())
   }
@@ -86,6 +90,12 @@ pub fn bend_to(bend: Bend) {
   take_over()
   make(:aim_at(bend))
   if edit @grip is some(grip) { grip.pin_down() }
+}
+
+// Sets a bend that's to stay exactly as it is, even with "Keep me in tune" on.
+pub fn settle_on(bend: Bend) {
+  bend_to(bend)
+  @tuner.settle()
 }
 
 pub fn grab(pointer: Pointer) {
@@ -114,7 +124,17 @@ pub fn let_go(id: Int) {
   if @grip?.pointer.id == id { @grip = none }
 }
 
-pub fn tune_up() { bend_to(tuning.tuned(@saw, @aim)) }
+pub fn tune_up() { settle_on(tuning.tuned(@saw, @aim)) }
+
+pub fn toggle_tuner() { @tuner.toggle(Clock.monotonic()) }
+
+fn keep_in_tune() {
+  now = Clock.monotonic()
+
+  // Easing would take the saw from the ghost, so the half second begins when it's given back.
+  if @performer == :ghost or @playing_role == :ghost { return @tuner.restart(now) }
+  if @tuner.advance(@instrument, now) is some(bend) { settle_on(bend) }
+}
 
 pub fn strike() {
   take_over()
@@ -202,6 +222,9 @@ task hush_when_hidden {
     if not Window.is_visible() {
       end_recording()
       hush()
+    } else if @tuner != :settled {
+      // The player finds the bend as it was left.
+      @tuner.restart(Clock.monotonic())
     }
   }
 }
@@ -224,6 +247,7 @@ task play {
   var last_frame = await Window.next_frame()
   loop {
     now = await Window.next_frame()
+    keep_in_tune()
 
     // A hidden tab gets no frames, so a long gap counts as a short one.
     advance((1000.0 * (now - last_frame)).round().to_int_clamped(0, longest_frame_micros))
@@ -250,6 +274,9 @@ fn advance_take() {
     ms = ms_since(playback.began)
     if playback.role == :ghost {
       @own_cues = playback.replay.advance(edit @instrument, ms)
+
+      // A take has to end on exactly its own settings.
+      if playback.replay.is_over() { @tuner.settle() }
     } else {
       @partner_cues = playback.replay.advance(edit @partner, ms)
     }
@@ -264,7 +291,7 @@ fn ring_out(seconds: F64) {
 }
 
 fn advance(micros: FrameTime) {
-  // Only the ghost moves the aim by itself, and only while its tune or its take lasts.
+  // Only the ghost moves the aim here, and only while its tune or its take lasts.
   claim is_ghost_playing(old @rehearsal)
     or is_ghost_replaying(old @playback)
     or @instrument.aim == old @instrument.aim

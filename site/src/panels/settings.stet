@@ -43,6 +43,9 @@ pub view Settings() {
       <button class="small" aria-pressed={held.is_bow_guided} on.click={held.toggle_guide()}>
         "Guide my bow"
       </button>
+      <button class="small" aria-pressed={studio.tuner != :off} on.click={studio.toggle_tuner()}>
+        "Keep me in tune"
+      </button>
       <button
         class="small"
         aria-label="Ease into tune"

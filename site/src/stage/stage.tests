@@ -1,7 +1,8 @@
 import random
 import test_tabs { BrowserTab, css, open_tab, wait }
 import ../helpers {
-  shown_bend, attribute_of, center_of, hold, number, points_of, set_bend, text_of,
+  attribute_of, center_of, hold, hold_knob, millimeters_a_pixel, number, point_to, points_of,
+  set_bend, shown_bend, text_of,
 }
 import ../rules/lever
 import ../rules/vector { Vector }
@@ -54,21 +55,6 @@ test "a second finger is ignored, and an interrupted touch lets go" {
   tab.cancel_touch()
   tab.finger_down(css(".stage"), 480.0, -180.0)
   expect is_knob_at(tab, 480.0, -180.0)
-}
-
-fn millimeters_a_pixel(tab: BrowserTab) -> F64 {
-  box = tab.bounding_box(css(".stage"))
-  max(880.0 / box.width, 715.0 / box.height)
-}
-
-fn point_to(tab: BrowserTab, point: Vector) { tab.point_at(css(".stage"), point.x, point.y) }
-
-// Returns where the knob was taken.
-fn hold_knob(tab: BrowserTab) -> Vector {
-  knob = center_of(tab, ".knob")
-  point_to(tab, knob)
-  tab.pointer_down()
-  knob
 }
 
 test "a pad's bend outlasts a slip of the held knob, and the drag carries on from it" {
