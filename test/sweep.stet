@@ -9,20 +9,42 @@ import ./protractor
 fn main() -> u8 {
   var tried = 0, faults = List<Text>()
   for saw in Saw.all {
+    var has_s = List<List<Bool>>()
     for dip in least_dip..=most_dip {
       verdicts = parallel.filled_by(most_curl + 1, curl => {
-        fault = try fault_of(Blade(saw, Bend { dip, curl }))
-        some("{saw.title}, dip {dip}, curl {curl}: {fault}")
+        blade = Blade(saw, Bend { dip, curl })
+        fault = fault_of(blade).map(it => "{saw.title}, dip {dip}, curl {curl}: {it}")
+        (fault, blade.spot is not none)
       })
 
       tried += verdicts.size
-      faults += verdicts.filter_map(verdict => verdict)
+      faults += verdicts.filter_map(verdict => verdict.0)
+      has_s.push(verdicts.map(verdict => verdict.1))
     }
+
+    if outline_fault(has_s) is some(fault) { faults.push("{saw.title}: {fault}") }
   }
 
   for fault in faults[..min(faults.size, 10)] { Console.print(fault) }
   Console.print("{faults.size} faults in {tried} shapes")
   if faults.is_empty() { 0 } else { 1 }
+}
+
+// The tuner relies on these, to find a way that keeps the S. There's a row for each dip.
+fn outline_fault(has_s: [List<Bool>]) -> Text? {
+  for curl in 0..=most_curl {
+    if curl > 0 and has_s.any(row => row[curl - 1] and not row[curl]) {
+      return "more curl loses the S"
+    }
+
+    if has_s.find_where(row => row[curl]) is some(first)
+        and has_s.find_last_where(row => row[curl]) is some(last)
+        and not has_s[first..=last].all(row => row[curl]) {
+      return "a dip between two that have an S has none"
+    }
+  }
+
+  none
 }
 
 // Each comparison is written so that a NaN fails it.

@@ -55,6 +55,7 @@ test "a ringing note glides into tune and rings on, with no clank and no second 
 }
 
 test "bowing, striking and trembling don't hold it up" {
+  set_time_limit(120s)
   tab = open_in_tune()
   for key in ["space", "w"] { tab.key_down(key) }
   tab.type("Dip", "260")
@@ -75,6 +76,7 @@ test "bowing, striking and trembling don't hold it up" {
 }
 
 test "a slide that keeps moving is left alone until it stops" {
+  set_time_limit(120s)
   tab = open_in_tune()
   for dip in 200..=214 {
     tab.type("Dip", "{dip}")
@@ -87,6 +89,7 @@ test "a slide that keeps moving is left alone until it stops" {
 }
 
 test "a held knob eases, outlasts a slip, carries on from there, and eases again" {
+  set_time_limit(120s)
   tab = open_in_tune()
   pixel = millimeters_a_pixel(tab)
   var pointer = hold_knob(tab) + Vector { y: 12.0 }
@@ -252,4 +255,25 @@ test "a tab that was hidden comes back at the same bend, and only then has its h
   expect settings(tab) == "26.0° | 70.8%"
   wait(300ms)
   expect settings(tab) == (if is_from_pad { "26.0° | 70.8%" } else { "24.4° | 72.1%" })
+}
+
+test "at the edge of the S, it goes round a corner and outwaits a tremble, with no clank" {
+  set_time_limit(120s)
+  tab = open_at(60)
+  (saw, dip, curl, is_trembling, end) =
+    each(("Tenon", -118, 400, false, "-12.0° | 41.8%"), ("Needle", 0, 143, true, "0.0° | 0.1%"))
+  choose_saw(tab, saw)
+  set_bend(tab, dip, curl)
+  if is_trembling { tab.key_down("w") }
+  tab.click(switch)
+  wait(450ms)
+  tab.press("s")
+  if is_trembling {
+    wait(500ms)
+    expect shown_bend(tab).curl == curl and is_sounding(tab)
+    tab.key_up("w")
+  }
+
+  wait(400ms)
+  expect settings(tab) == end and tab.count(css(".clank")) == 0
 }

@@ -133,7 +133,12 @@ fn keep_in_tune() {
 
   // Easing would take the saw from the ghost, so the half second begins when it's given back.
   if @performer == :ghost or @playing_role == :ghost { return @tuner.restart(now) }
-  if @tuner.advance(@instrument, now) is some(bend) { settle_on(bend) }
+  bend = @tuner.advance(@instrument, held.hands.is_trembling, now) else return
+
+  // The tuner's own move doesn't restart it.
+  advanced = @tuner
+  bend_to(bend)
+  @tuner = advanced
 }
 
 pub fn strike() {

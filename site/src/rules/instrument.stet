@@ -36,7 +36,7 @@ pub data Sound {
 // The hand glides to the bend that's aimed at, and the blade follows it, with any tremble added.
 pub type Instrument {
   pub readonly aim: Bend,
-  hand: Bend,
+  pub readonly hand: Bend,
   pub readonly blade: Blade,
   pub readonly bow: Bow,
   pub readonly level: F64 = 0.0,
@@ -257,7 +257,7 @@ spec fn dies_away(from: F64, to: F64, rings: F64) -> Bool {
 }
 
 // How far a trembling knee shakes the dip. Low notes lie closer together, so they get less.
-fn tremble_depth(hand: Bend) -> F64 { 4.0 + F64(hand.dip) / 60.0 }
+pub fn tremble_depth(hand: Bend) -> F64 { 4.0 + F64(hand.dip) / 60.0 }
 
 // A note that's ringing carries over to the new shape, or ends in a clank if the S is lost.
 fn Instrument.flex(edit self, bend: Bend) {

@@ -1,14 +1,14 @@
 // "Keep me in tune", which presses E for the player once a bend has rested.
 import ./bend { Bend }
 import ./blade { Blade }
-import ./instrument { Instrument }
+import ./instrument { Instrument, tremble_depth }
 import ./saw { Saw }
 import ./tuning { tuned }
 
 const rest_time = 500ms
 
 // A tuner that's `settled` is on, but leaves the bend alone until it's restarted.
-pub type Tuner = off | settled | waiting(since: MonotonicTime)
+pub type Tuner = off | settled | waiting(since: MonotonicTime) | easing(goal: Bend)
 
 pub fn Tuner.toggle(edit self, now: MonotonicTime) {
   self = if self == :off { :waiting(now) } else { :off }
@@ -23,12 +23,43 @@ pub fn Tuner.settle(edit self) {
 }
 
 // Returns the bend to aim at, if it's time for one.
-pub fn Tuner.advance(edit self, instrument: Instrument, now: MonotonicTime) -> Bend? {
-  :waiting(since) = self else return none
-  if now - since < rest_time { return none }
+pub fn Tuner.advance(
+  edit self,
+  instrument: Instrument,
+  is_trembling: Bool,
+  now: MonotonicTime,
+) -> Bend? {
   (saw, aim) = (instrument.blade.saw, instrument.aim)
-  self = :settled
-  if has_s(saw, aim) { tuned(saw, aim) } else { none }
+  if self is :waiting(since) and now - since >= rest_time {
+    self = if has_s(saw, aim) { :easing(tuned(saw, aim)) } else { :settled }
+  }
+
+  :easing(goal) = self else return none
+
+  // The way is judged from the aim, so the hand has to have got there.
+  if instrument.hand != aim { return none }
+  next = try next_aim(saw, aim, goal, is_trembling)
+  if next == goal { self = :settled }
+  next
+}
+
+// A glide stays in the box that has its two ends at opposite corners, and a box has an S all over
+// if its corners do (test/sweep.stet). If one corner hasn't, the way round by the other is safe.
+// Returns none for as long as a tremble would lose the S at the goal.
+fn next_aim(saw: Saw, from: Bend, goal: Bend, is_trembling: Bool) -> Bend? {
+  // A tremble that's losing the S already has nothing to gain by a wait.
+  is_shaken = is_trembling and keeps_s(saw, from, true)
+  if not keeps_s(saw, goal, is_shaken) { return none }
+  (dip_first, curl_first) = (Bend { ..from, dip: goal.dip }, Bend { ..from, curl: goal.curl })
+  if not keeps_s(saw, dip_first, is_shaken) { return curl_first }
+  if not keeps_s(saw, curl_first, is_shaken) { return dip_first }
+  goal
+}
+
+fn keeps_s(saw: Saw, bend: Bend, is_trembling: Bool) -> Bool {
+  if not is_trembling { return has_s(saw, bend) }
+  depth = tremble_depth(bend)
+  has_s(saw, bend.moved(dip: -depth)) and has_s(saw, bend.moved(dip: depth))
 }
 
 fn has_s(saw: Saw, bend: Bend) -> Bool { Blade(saw, bend).spot is not none }
