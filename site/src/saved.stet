@@ -31,6 +31,7 @@ pub fn press(pad: Pad) {
       and not is_ghost_playing(studio.rehearsal)
       and studio.playing_role != :ghost
       and is_freshly_pinned(studio.grip)
+      and studio.tuner.is_idle()
   }
 
   (saw, aim) = (studio.saw, studio.aim)

@@ -64,6 +64,8 @@ pub live performer = if @step is none { none } else { @rehearsal?.performer }
 // All that the player does to the saw comes through here, so that a recording misses none of it.
 fn make(move: Move) {
   claim @instrument.aim == (if move is :aim_at(bend) { bend } else { old @instrument.aim })
+  claim if move is :aim_at(bend) { identical(@instrument, (old @instrument).aimed_at(bend)) }
+  claim if move is :strike | :frame(_, _) { @tuner == old @tuner }
 
   before = (@saw, @aim)
   move.make_on(edit @instrument)
@@ -86,6 +88,7 @@ pub fn bend_to(bend: Bend) {
   claim @instrument.aim == bend and @instrument.blade.saw == old @instrument.blade.saw
   claim not is_ghost_playing(@rehearsal) and is_freshly_pinned(@grip)
   claim @playing_role != :ghost
+  claim identical(@instrument, (old @instrument).aimed_at(bend))
 
   take_over()
   make(:aim_at(bend))
@@ -94,6 +97,10 @@ pub fn bend_to(bend: Bend) {
 
 // Sets a bend that's to stay exactly as it is, even with "Keep me in tune" on.
 pub fn settle_on(bend: Bend) {
+  claim @instrument.aim == bend and @instrument.blade.saw == old @instrument.blade.saw
+  claim not is_ghost_playing(@rehearsal) and is_freshly_pinned(@grip)
+  claim @playing_role != :ghost and @tuner.is_idle()
+
   bend_to(bend)
   @tuner.settle()
 }
@@ -129,6 +136,19 @@ pub fn tune_up() { settle_on(tuning.tuned(@saw, @aim)) }
 pub fn toggle_tuner() { @tuner.toggle(Clock.monotonic()) }
 
 fn keep_in_tune() {
+  // It only moves the aim, so it neither strikes nor damps the saw.
+  claim identical(@instrument, (old @instrument).aimed_at(@instrument.aim))
+
+  // With the switch off it does nothing, and it leaves the ghost's bend and a pad's alone.
+  claim if old @tuner == :off { @tuner == :off and identical(@grip, old @grip) }
+  claim if old @tuner.is_idle()
+      or is_ghost_playing(old @rehearsal)
+      or is_ghost_replaying(old @playback) {
+    identical(@instrument, old @instrument)
+      and identical(@rehearsal, old @rehearsal)
+      and identical(@playback, old @playback)
+  }
+
   now = Clock.monotonic()
 
   // Easing would take the saw from the ghost, so the half second begins when it's given back.
@@ -142,6 +162,8 @@ fn keep_in_tune() {
 }
 
 pub fn strike() {
+  claim @tuner == old @tuner
+
   take_over()
   make(:strike)
 }
@@ -272,22 +294,27 @@ fn advance_take() {
   // A take that's played along with never touches the player's saw.
   claim is_ghost_replaying(old @playback) or identical(@instrument, old @instrument)
   claim not is_ghost_replaying(@playback) or is_ghost_replaying(old @playback)
+  claim identical(@rehearsal, old @rehearsal)
 
+  // A take has to end on exactly its own settings, so the tuner is left idle.
+  claim if is_ghost_replaying(old @playback) and @playback is none { @tuner.is_idle() }
+  claim @tuner == old @tuner or @tuner == :settled
+
+  was_replaying = @playing_role == :ghost
   @own_cues.clear()
   @partner_cues.clear()
   if edit @playback is some(playback) {
     ms = ms_since(playback.began)
     if playback.role == :ghost {
       @own_cues = playback.replay.advance(edit @instrument, ms)
-
-      // A take has to end on exactly its own settings.
-      if playback.replay.is_over() { @tuner.settle() }
     } else {
       @partner_cues = playback.replay.advance(edit @partner, ms)
     }
 
     if playback.replay.is_over() { @playback = none }
   }
+
+  if was_replaying and @playback is none { @tuner.settle() }
 }
 
 // Between takes, nobody's hands are on the partner.
@@ -301,11 +328,14 @@ fn advance(micros: FrameTime) {
     or is_ghost_replaying(old @playback)
     or @instrument.aim == old @instrument.aim
 
+  // Nor does playing on restart the tuner.
+  claim @tuner == old @tuner or @tuner == :settled
+
   seconds = F64(micros) / 1e6
   if held.is_any_held { take_over() }
+  prove is_ghost_playing(old @rehearsal) or not is_ghost_playing(@rehearsal)
   advance_take()
   prove is_ghost_replaying(old @playback) or @instrument.aim == old @instrument.aim
-  prove is_ghost_playing(old @rehearsal) or not is_ghost_playing(@rehearsal)
   ring_out(seconds)
   if @playing_role == :ghost { return }
 

@@ -165,6 +165,8 @@ pub fn Instrument.aim_at(edit self, bend: Bend) {
   @aim = bend
 }
 
+pub spec fn Instrument.aimed_at(self, bend: Bend) -> Instrument { Instrument { ..self, aim: bend } }
+
 // The hands stay as they are, but the old saw takes its note with it.
 pub fn Instrument.take_up(edit self, saw: Saw) {
   claim @blade.saw == saw and @blade.bend == old @blade.bend and @aim == old @aim

@@ -10,6 +10,8 @@ const rest_time = 500ms
 // A tuner that's `settled` is on, but leaves the bend alone until it's restarted.
 pub type Tuner = off | settled | waiting(since: MonotonicTime) | easing(goal: Bend)
 
+pub spec fn Tuner.is_idle(self) -> Bool { self is :off | :settled }
+
 pub fn Tuner.toggle(edit self, now: MonotonicTime) {
   self = if self == :off { :waiting(now) } else { :off }
 }
@@ -29,6 +31,34 @@ pub fn Tuner.advance(
   is_trembling: Bool,
   now: MonotonicTime,
 ) -> Bend? {
+  // Nothing moves while it's idle, before half a second is up, or on a blade with no S.
+  claim if (old self).is_idle() { result is none and self == old self }
+  claim if old self is :waiting(since) and now - since < 500ms {
+    result is none and self == old self
+  }
+
+  claim if old self is :waiting(_) and not has_s(instrument.blade.saw, instrument.aim) {
+    result is none and self is not :easing(_)
+  }
+
+  // Otherwise it makes for E's settings, and keeps to them until it has aimed there.
+  claim if old self is :waiting(since)
+      and now - since >= 500ms
+      and has_s(instrument.blade.saw, instrument.aim) {
+    makes_for(tuned(instrument.blade.saw, instrument.aim), self, result)
+  }
+
+  claim if old self is :easing(goal) { makes_for(goal, self, result) }
+
+  // Only a glide or a tremble can delay its start.
+  claim if old self is :waiting(since)
+      and now - since >= 500ms
+      and has_s(instrument.blade.saw, instrument.aim)
+      and instrument.hand == instrument.aim
+      and not is_trembling {
+    result is not none
+  }
+
   (saw, aim) = (instrument.blade.saw, instrument.aim)
   if self is :waiting(since) and now - since >= rest_time {
     self = if has_s(saw, aim) { :easing(tuned(saw, aim)) } else { :settled }
@@ -41,6 +71,10 @@ pub fn Tuner.advance(
   next = try next_aim(saw, aim, goal, is_trembling)
   if next == goal { self = :settled }
   next
+}
+
+spec fn makes_for(goal: Bend, tuner: Tuner, aimed_at: Bend?) -> Bool {
+  tuner == (if aimed_at == goal { Tuner.settled } else { Tuner.easing(goal) })
 }
 
 // A glide stays in the box that has its two ends at opposite corners, and a box has an S all over

@@ -10,6 +10,8 @@ const close_enough = 0.01
 
 // A bend with no note is left alone, and one whose note is out of reach gets as near as it can.
 pub fn tuned(saw: Saw, bend: Bend) -> Bend {
+  claim (Blade(saw, result).spot is none) == (Blade(saw, bend).spot is none)
+
   note = Blade(saw, bend).pitch()?.round() else return bend
   var best = bend, least_miss = miss(saw, bend, note)
   for stride in strides {
