@@ -336,6 +336,7 @@ fn advance(micros: FrameTime) {
   prove is_ghost_playing(old @rehearsal) or not is_ghost_playing(@rehearsal)
   advance_take()
   prove is_ghost_replaying(old @playback) or @instrument.aim == old @instrument.aim
+  prove @tuner == old @tuner or @tuner == :settled
   ring_out(seconds)
   if @playing_role == :ghost { return }
 
