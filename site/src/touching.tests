@@ -1,0 +1,86 @@
+// Pressing buttons with a finger, while others are down.
+import test_tabs { BrowserTab, css, open_blank_tab, wait }
+import ./helpers {
+  center_of, is_bowing, is_recording, is_sounding, millimeters_a_pixel, set_bend, take_list,
+  text_of,
+}
+import ./speaker { Audio }
+
+with test_tabs, Audio = helpers.Muted {}
+
+const phones = [(844, 390), (390, 844)]
+
+fn open_touch_screen(width: Int, height: Int) -> BrowserTab {
+  tab = open_blank_tab()
+  tab.add_touch_screen()
+  tab.resize(width, height)
+  tab.visit("/")
+  tab.set_frame_rate(10)
+  tab
+}
+
+fn put_down(tab: BrowserTab, target: Str, finger: Int) {
+  tab.finger_down(target, 15.0, 15.0, finger: finger)
+}
+
+fn tap_with_another_finger(tab: BrowserTab, target: Str) {
+  put_down(tab, target, 2)
+  tab.finger_up(finger: 2)
+}
+
+test "a second finger strikes once, and the first goes on to bend the note" {
+  set_time_limit(120s)
+  (width, height) = each(phones)
+  tab = open_touch_screen(width, height)
+  knob = center_of(tab, ".knob")
+  tab.finger_down(css(".stage"), knob.x, knob.y)
+  tap_with_another_finger(tab, "Strike")
+  wait(1s)
+  expect is_sounding(tab) and tab.texts(css(".readout dd"))[0] == "742.2 Hz"
+  tab.finger_move(css(".stage"), knob.x, knob.y + 20.0 * millimeters_a_pixel(tab))
+  wait(1s)
+  expect text_of(tab, ".note") == "G5"
+  tab.finger_up()
+  wait(1s)
+  expect text_of(tab, ".alive dd") == "3.0 s"
+}
+
+test "a second finger starts and stops a recording, and the bow sings throughout" {
+  set_time_limit(120s)
+  (width, height) = each(phones)
+  tab = open_touch_screen(width, height)
+  put_down(tab, "Hold to bow", 1)
+  wait(1s)
+  tap_with_another_finger(tab, "Record")
+  wait(2s)
+  expect is_recording(tab)
+  tap_with_another_finger(tab, "Stop recording")
+  expect take_list(tab) == "Take 1 | 0:02" and not is_recording(tab)
+  expect text_of(tab, ".alive dd") == "3.0 s" and is_bowing(tab)
+  tab.finger_up()
+  tab.tap("Record")
+  wait(1s)
+  expect is_recording(tab)
+}
+
+test "on a tablet, a second finger presses a pad and a switch while the first bows" {
+  set_time_limit(120s)
+  tab = open_touch_screen(1280, 800)
+  set_bend(tab, 300, 800)
+  tab.press("1")
+  set_bend(tab, 200, 700)
+  put_down(tab, "Hold to bow", 1)
+  tap_with_another_finger(tab, "Pad 1: G♯5 −14")
+  expect text_of(tab, ".figure") == "30.0° | 80.0%" and is_bowing(tab)
+  tap_with_another_finger(tab, "Guide my bow")
+  expect tab.attribute("Guide my bow", "aria-pressed") == "true" and is_bowing(tab)
+}
+
+test "a swipe that begins on an empty pad scrolls the page, and leaves the pad empty" {
+  tab = open_touch_screen(390, 844)
+  put_down(tab, "Save to pad 1", 1)
+  top = tab.bounding_box(css("h1")).y
+  tab.finger_move("Save to pad 1", 15.0, -100.0)
+  tab.finger_up()
+  expect tab.bounding_box(css("h1")).y < top - 50.0 and tab.count(css(".pad.vacant")) == 8
+}
