@@ -1,0 +1,61 @@
+#!/usr/bin/env node
+// Plays the built page with two fingers, as a phone. A page test can't hear the strike, count its
+// clicks, or stand in for a browser that does click for a second finger.
+import assert from "node:assert";
+import { inChromium, url } from "./chromium.mjs";
+import { addMeter } from "./meter.mjs";
+
+const strike = '[aria-label="Strike"]';
+const bow = '[aria-label="Hold to bow"]';
+const find = (selector) => `document.querySelector('${selector}')`;
+
+async function play({ send, run, expectSoon }) {
+  const touch = (type, ...touchPoints) => send("Input.dispatchTouchEvent", { type, touchPoints });
+  async function fingerOn(selector, id) {
+    const { x, y, width, height } = JSON.parse(await run(`JSON.stringify(${find(selector)}.getBoundingClientRect())`));
+    return { id, x: x + width / 2, y: y + height / 2 };
+  }
+  async function tap(selector, ...held) {
+    const finger = await fingerOn(selector, 2);
+    await touch("touchStart", ...held, finger);
+    await touch("touchEnd", finger);
+  }
+
+  await send("Page.enable");
+  await send("Page.addScriptToEvaluateOnNewDocument", { source: `(${addMeter})()` });
+  await send("Emulation.setTouchEmulationEnabled", { enabled: true, maxTouchPoints: 5 });
+  for (const [width, height] of [[844, 390], [390, 844]]) {
+    await send("Emulation.setDeviceMetricsOverride", { width, height, deviceScaleFactor: 1, mobile: true });
+    await send("Page.navigate", { url });
+    await expectSoon("!window.audioTime && document.body.innerText.includes('742.2 Hz')");
+    await tap(".advice");
+    await expectSoon("window.audioTime?.() > 0");
+    await run(`window.strikes = 0; ${find(strike)}.addEventListener('click', () => strikes++)`);
+
+    const thumb = await fingerOn(".knob", 1);
+    await touch("touchStart", thumb);
+    await tap(strike, thumb);
+    await expectSoon("hears(739, 746)");
+    await run(`${find(strike)}.dispatchEvent(new MouseEvent('click', { detail: 1, bubbles: true }))`);
+    assert.equal(await run("strikes"), 1, "A browser's own click struck again");
+
+    const moved = { ...thumb, y: thumb.y + 20 };
+    await touch("touchMove", moved);
+    await expectSoon("hears(755, 900)");
+    await tap(strike, moved);
+    await touch("touchEnd");
+    await expectSoon(`strikes === 2 && !${find(".stage.held")}`);
+
+    // The browser's clicks count again once a finger is alone.
+    await tap(strike);
+    await expectSoon("strikes === 3");
+
+    const bowing = await fingerOn(bow, 1);
+    await touch("touchStart", bowing);
+    await tap(strike, bowing);
+    await touch("touchEnd");
+    await expectSoon(`strikes === 4 && ${find(bow)}.ariaPressed === 'false'`);
+  }
+}
+
+await inChromium(play);
