@@ -1,4 +1,5 @@
 import widgets/toasts
+import ./fingers
 import ./keys
 import ./panels/controls { Controls }
 import ./panels/help { Help }
