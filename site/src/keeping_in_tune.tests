@@ -277,3 +277,28 @@ test "at the edge of the S, it goes round a corner and outwaits a tremble, with 
   wait(400ms)
   expect settings(tab) == end and tab.count(css(".clank")) == 0
 }
+
+test "a tremble that only just keeps the S sings on, and the bend eases once it stops" {
+  set_time_limit(120s)
+  tab = open_at(20)
+  (saw, curl, end) =
+    each(("Carpenter", 322, "31.8%"), ("Tenon", 313, "30.3%"), ("Needle", 315, "31.2%"))
+  choose_saw(tab, saw)
+  tab.click("Guide my bow")
+  set_bend(tab, -90, curl)
+  for key in ["space", "w"] { tab.key_down(key) }
+  wait(500ms)
+  always(
+    () => tab.count(css(".spot .mark, .alive")) == 2 and tab.count(css(".clank")) == 0,
+    () => {
+      tab.click(switch)
+      wait(4s)
+      expect shown_bend(tab).curl == curl
+      tab.key_up("w")
+      wait(1s)
+    },
+  )
+
+  expect settings(tab) == "-9.0° | {end}"
+  expect saw != "Carpenter" or (text_of(tab, ".note") == "C4" and pitch(tab) == "261.9 Hz")
+}
