@@ -59,6 +59,11 @@ pub fn Tuner.advance(
     result is not none
   }
 
+  // While a trembling blade has its S, it never sets off for a bend where a shake could lose it.
+  claim if is_trembling and instrument.blade.spot is not none and result is some(next) {
+    outlasts_any_shake(instrument.blade.saw, if self is :easing(goal) { goal } else { next })
+  }
+
   (saw, aim) = (instrument.blade.saw, instrument.aim)
   if self is :waiting(since) and now - since >= rest_time {
     self = if has_s(saw, aim) { :easing(tuned(saw, aim)) } else { :settled }
@@ -75,6 +80,11 @@ pub fn Tuner.advance(
 
 spec fn makes_for(goal: Bend, tuner: Tuner, aimed_at: Bend?) -> Bool {
   tuner == (if aimed_at == goal { Tuner.settled } else { Tuner.easing(goal) })
+}
+
+spec fn outlasts_any_shake(saw: Saw, bend: Bend) -> Bool {
+  has_s(saw, bend.moved(dip: -tremble_depth(bend)))
+    and has_s(saw, bend.moved(dip: tremble_depth(bend)))
 }
 
 // A glide stays in the box that has its two ends at opposite corners, and a box has an S all over
