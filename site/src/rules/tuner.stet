@@ -73,7 +73,9 @@ pub fn Tuner.advance(
 
   // The way is judged from the aim, so the hand has to have got there.
   if instrument.hand != aim { return none }
-  next = try next_aim(saw, aim, goal, is_trembling)
+
+  // A tremble that's losing the S already has nothing to gain by a wait.
+  next = try next_aim(saw, aim, goal, is_trembling and not is_shaken_out_of_s(instrument))
   if next == goal { self = :settled }
   next
 }
@@ -87,12 +89,17 @@ spec fn outlasts_any_shake(saw: Saw, bend: Bend) -> Bool {
     and has_s(saw, bend.moved(dip: tremble_depth(bend)))
 }
 
+// How far a tremble gets depends on where its frames fall, so this goes by the blade itself. At a
+// few dips the very peak of a shake rounds to one step more, which is too rare a frame to go by.
+fn is_shaken_out_of_s(instrument: Instrument) -> Bool {
+  shake = (instrument.blade.bend.dip - instrument.hand.dip).abs()
+  instrument.blade.spot is none and F64(shake) < tremble_depth(instrument.hand) + 0.5
+}
+
 // A glide stays in the box that has its two ends at opposite corners, and a box has an S all over
 // if its corners do (test/sweep.stet). If one corner hasn't, the way round by the other is safe.
 // Returns none for as long as a tremble would lose the S at the goal.
-fn next_aim(saw: Saw, from: Bend, goal: Bend, is_trembling: Bool) -> Bend? {
-  // A tremble that's losing the S already has nothing to gain by a wait.
-  is_shaken = is_trembling and keeps_s(saw, from, true)
+fn next_aim(saw: Saw, from: Bend, goal: Bend, is_shaken: Bool) -> Bend? {
   if not keeps_s(saw, goal, is_shaken) { return none }
   (dip_first, curl_first) = (Bend { ..from, dip: goal.dip }, Bend { ..from, curl: goal.curl })
   if not keeps_s(saw, dip_first, is_shaken) { return curl_first }

@@ -55,11 +55,30 @@ fn least_curl(saw: Saw, dip: Dip) -> Int {
   curl
 }
 
+// Trembles for `frames`, from when the half second runs out.
+fn trembled(bend: Bend, frame_rate: Int, frames: Int) -> Instrument {
+  now = Clock.monotonic()
+  var instrument = Instrument(:carpenter, bend), tuner = Tuner.waiting(now - 500ms)
+  instrument.strike()
+  for _ in 0..frames {
+    if tuner.advance(instrument, true, now) is some(aim) { instrument.aim_at(aim) }
+    instrument.advance(Hands { is_trembling: true }, 1.0 / F64(frame_rate))
+  }
+
+  instrument
+}
+
 test "a tremble that's losing the S already doesn't hold it up" {
   bend = Bend { dip: -100, curl: least_curl(:carpenter, -100) }
-  var tuner = Tuner.waiting(Clock.monotonic() - 500ms)
-  expect tuner.advance(Instrument(:carpenter, bend), true, Clock.monotonic())
-    == tuned(:carpenter, bend)
+
+  // A shake lasts 11 frames.
+  expect trembled(bend, 60, 11).aim == tuned(:carpenter, bend)
+}
+
+test "one frame that falls on the very peak of a shake doesn't end the wait" {
+  bend = Bend { dip: -90, curl: 322 }
+  expect trembled(bend, 16, 5).blade.spot is none
+  expect trembled(bend, 16, 32).aim == bend
 }
 
 type Margin = Int where 0 <= it <= 20
