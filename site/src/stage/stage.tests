@@ -1,8 +1,8 @@
 import random
 import test_tabs { BrowserTab, css, open_tab, wait }
 import ../helpers {
-  attribute_of, center_of, hold, hold_knob, millimeters_a_pixel, number, point_to, points_of,
-  set_bend, shown_bend, text_of,
+  attribute_of, center_of, hold, hold_knob, is_sounding, millimeters_a_pixel, number, point_to,
+  points_of, set_bend, shown_bend, text_of,
 }
 import ../rules/lever
 import ../rules/vector { Vector }
@@ -172,4 +172,19 @@ test "an arch that's struck or bowed shows a clank, and no ghost" {
   set_bend(tab, 300, 0)
   hold(tab, each("s", "space"), 300ms)
   expect tab.count(css(".clank")) == 1 and tab.count(css(".ghost")) == 0
+}
+
+test "hiding the tab lets go of the knob, and a new press drags it as usual" {
+  tab = open_tab("/")
+  tab.set_frame_rate(10)
+  (knob, pixel) = (hold_knob(tab), millimeters_a_pixel(tab))
+  tab.hide()
+  tab.show()
+  tab.press("s")
+  point_to(tab, knob + Vector { x: 100.0 * pixel })
+  wait(1s)
+  expect text_of(tab, ".figure") == "20.0° | 70.0%" and is_sounding(tab)
+  tab.pointer_up()
+  point_to(tab, hold_knob(tab) + Vector { y: 50.0 })
+  expect is_knob_at(tab, knob.x, knob.y + 50.0)
 }

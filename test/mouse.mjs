@@ -1,0 +1,53 @@
+#!/usr/bin/env node
+// Drags the built page's knob in Chromium, and lets go where the page can't hear it. A page test's
+// mouse always reports that it has come up.
+import assert from "node:assert";
+import { setTimeout as sleep } from "node:timers/promises";
+import { inChromium, url } from "./chromium.mjs";
+
+const settings = "[...document.querySelectorAll('.figure')].map((it) => it.innerText).join(' ')";
+const shows = (text) => `document.body.innerText.includes('${text}')`;
+
+// These are the browser's bits for the buttons that are down.
+const [none, left] = [0, 1];
+
+async function play({ send, run, press, expectSoon }) {
+  const mouse = (type, at, buttons, button = buttons & left ? "left" : "none") =>
+    send("Input.dispatchMouseEvent", { type, ...at, button, buttons, clickCount: type === "mouseMoved" ? 0 : 1 });
+  async function middleOf(selector) {
+    const box = JSON.parse(await run(`JSON.stringify(document.querySelector('${selector}').getBoundingClientRect())`));
+    return { x: box.x + box.width / 2, y: box.y + box.height / 2 };
+  }
+  async function sweep(from, buttons) {
+    for (let x = 20; x <= 180; x += 20) await mouse("mouseMoved", { x: from.x + x, y: from.y }, buttons);
+    await sleep(300);
+  }
+  async function open() {
+    await send("Page.navigate", { url });
+    await expectSoon(`${shows("742.2 Hz")} && ${settings} === '20.0° 70.0%'`);
+    return middleOf(".knob");
+  }
+  async function hideAndShow() {
+    await run("window.changes = 0; document.onvisibilitychange = () => changes++");
+    const { targetId } = await send("Target.createTarget", { url: "about:blank" });
+    await expectSoon("changes === 1");
+    await send("Target.closeTarget", { targetId });
+    await send("Page.bringToFront");
+    await expectSoon("changes === 2");
+  }
+
+  await send("Emulation.setDeviceMetricsOverride", { width: 1280, height: 1000, deviceScaleFactor: 1, mobile: false });
+  const knob = await open();
+  await mouse("mousePressed", knob, left);
+  await hideAndShow();
+  await press("s", "KeyS");
+  await sweep(knob, none);
+  assert.equal(await run(settings), "20.0° 70.0%", "The knob stuck to the mouse");
+  assert(await run(shows("Alive for")), "The note was lost");
+  await mouse("mousePressed", knob, left);
+  await sweep(knob, left);
+  await expectSoon(shows("No S"));
+  await mouse("mouseReleased", knob, none, "left");
+}
+
+await inChromium(play);
