@@ -9,7 +9,7 @@ const settings = "[...document.querySelectorAll('.figure')].map((it) => it.inner
 const shows = (text) => `document.body.innerText.includes('${text}')`;
 
 // These are the browser's bits for the buttons that are down.
-const [none, left] = [0, 1];
+const [none, left, right] = [0, 1, 2];
 
 async function play({ send, run, press, expectSoon }) {
   const mouse = (type, at, buttons, button = buttons & left ? "left" : "none") =>
@@ -36,18 +36,48 @@ async function play({ send, run, press, expectSoon }) {
     await expectSoon("changes === 2");
   }
 
+  const waysToLetGo = {
+    "in another tab": hideAndShow,
+    "unheard": async () => {},
+    "with the right button down": async (knob) => {
+      await mouse("mousePressed", knob, left | right, "right");
+      await mouse("mouseReleased", knob, right, "left");
+    },
+  };
+  const waysToMoveOn = {
+    "with no button": (knob) => sweep(knob, none),
+    "with the right button": (knob) => sweep(knob, right),
+    "from a press on a panel": async (knob) => {
+      const panel = await middleOf(".hint");
+      await mouse("mouseMoved", panel, none);
+      await mouse("mousePressed", panel, left);
+      await sweep(knob, left);
+      await mouse("mouseReleased", knob, none, "left");
+    },
+  };
+
   await send("Emulation.setDeviceMetricsOverride", { width: 1280, height: 1000, deviceScaleFactor: 1, mobile: false });
-  const knob = await open();
-  await mouse("mousePressed", knob, left);
-  await hideAndShow();
-  await press("s", "KeyS");
-  await sweep(knob, none);
-  assert.equal(await run(settings), "20.0° 70.0%", "The knob stuck to the mouse");
-  assert(await run(shows("Alive for")), "The note was lost");
-  await mouse("mousePressed", knob, left);
-  await sweep(knob, left);
-  await expectSoon(shows("No S"));
-  await mouse("mouseReleased", knob, none, "left");
+  await send("Page.enable");
+
+  // The browser's menu would take the mouse.
+  await send("Page.addScriptToEvaluateOnNewDocument", { source: "oncontextmenu = () => false" });
+  for (const [how, letGo] of Object.entries(waysToLetGo)) {
+    for (const [then, moveOn] of Object.entries(waysToMoveOn)) {
+      const knob = await open();
+      await mouse("mousePressed", knob, left);
+      await expectSoon("document.querySelector('.stage.held') !== null");
+      await letGo(knob);
+      await press("s", "KeyS");
+      await moveOn(knob);
+      assert.equal(await run(settings), "20.0° 70.0%", `A mouse that let go ${how} and moved ${then} bent the saw`);
+      assert(await run(shows("Alive for")), "The note was lost");
+      await mouse("mouseMoved", knob, none);
+      await mouse("mousePressed", knob, left);
+      await sweep(knob, left);
+      await expectSoon(shows("No S"));
+      await mouse("mouseReleased", knob, none, "left");
+    }
+  }
 }
 
 await inChromium(play);

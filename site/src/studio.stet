@@ -113,6 +113,10 @@ pub fn grab(pointer: Pointer) {
 }
 
 pub fn drag(pointer: Pointer) {
+  // Only a pointer that's holding the knob, and is still down, can bend the saw.
+  claim (pointer.is_down and (old @grip)?.pointer.id == pointer.id)
+    or identical(@instrument, old @instrument)
+
   // A slip of a pinned knob changes nothing that's played, and leaves the pin where it was.
   claim if old @grip is some(grip) and is_slip(grip, pointer) {
     identical(@instrument, old @instrument) and identical(@grip?.pin, grip.pin)
@@ -260,6 +264,7 @@ fn hush() {
   claim @instrument.level == 0.0 and @instrument.clanks == old @instrument.clanks
   claim @instrument.aim == old @instrument.aim and not is_ghost_playing(@rehearsal)
   claim @playback is none and @partner.level == 0.0 and @partner.clanks == old @partner.clanks
+  claim @grip is none
   claim if old @rehearsal is some(run) and run.performer == :player {
     @rehearsal?.at == run.at and @rehearsal?.breaks == run.breaks
   }

@@ -11,8 +11,8 @@ const grab_distance = 20.0
 const slip_pixels = 4.0
 
 // `pixel` is where it is on the screen, and `point` where it is in the picture, which has `scale`
-// millimeters to a pixel.
-pub data Pointer { id: Int, pixel: Vector, point: Vector, scale: F64 }
+// millimeters to a pixel. A mouse `is_down` while its main button is.
+pub data Pointer { id: Int, pixel: Vector, point: Vector, scale: F64, is_down: Bool }
 
 // `offset` is where the knob is from the pointer. If something else has set the bend, `pin` is the
 // pixel where the pointer was at that moment, until it leaves there.
@@ -57,7 +57,7 @@ pub spec fn is_freshly_pinned(grip: Grip?) -> Bool {
 test "a slip may be 4 pixels in any direction, and no more" {
   (x, y, has_left) = each((4.0, 0.0, false), (0.0, -4.0, false), (3.0, 3.0, true), (0.0, 4.1, true))
   bend = Bend { dip: 200, curl: 700 }
-  start = Pointer { id: 1, pixel: Vector {}, point: Vector {}, scale: 2.0 }
+  start = Pointer { id: 1, pixel: Vector {}, point: Vector {}, scale: 2.0, is_down: true }
   var grip = Grip(start, Vector {})
   grip.pin_down()
   moved = Pointer { ..start, pixel: Vector { x, y }, point: Vector { x, y } * 2.0 }

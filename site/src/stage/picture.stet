@@ -1,4 +1,5 @@
 // The geometry of the picture. Its units are millimeters, and the blade's heel is at the origin.
+import browser
 import ../rules/grip { Pointer }
 import ../rules/vector { Vector }
 
@@ -26,5 +27,8 @@ pub fn pointer_of(event: PointerEvent) -> Pointer {
     y: top + height / 2.0 + (event.y - event.height / 2.0) * scale,
   }
 
-  Pointer { id: event.id, pixel: Vector { x: event.client_x, y: event.client_y }, point, scale }
+  pixel = Vector { x: event.client_x, y: event.client_y }
+  buttons = browser.event_of(event.handle)?.as<MouseEvent>()?.buttons
+    else panic("a pointer's event has buttons")
+  Pointer { id: event.id, pixel, point, scale, is_down: (buttons & 1) == 1 }
 }
