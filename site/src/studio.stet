@@ -119,9 +119,11 @@ pub fn drag(pointer: Pointer) {
 
   // A slip of a pinned knob changes nothing that's played, and leaves the pin where it was.
   claim if old @grip is some(grip) and is_slip(grip, pointer) {
-    identical(@instrument, old @instrument) and identical(@grip?.pin, grip.pin)
+    identical(@instrument, old @instrument)
+      and (not pointer.is_down or identical(@grip?.pin, grip.pin))
   }
 
+  if not pointer.is_down { return let_go(pointer.id) }
   if edit @grip is some(grip) and grip.pointer.id == pointer.id {
     bend = grip.follow(pointer, @saw, @aim) else return
     take_over()
@@ -273,6 +275,9 @@ fn hush() {
   stop_take()
   @instrument.hush()
   if edit @rehearsal is some(run) { run.excuse_silence() }
+
+  // A pointer that's let go in another tab is never reported.
+  @grip = none
 }
 
 task play {

@@ -31,6 +31,7 @@ pub view Stage() {
     on.pointermove={studio.drag(picture.pointer_of(event))}
     on.pointerup={studio.let_go(event.id)}
     on.pointercancel={studio.let_go(event.id)}
+    on.lostpointercapture={if event.target_is_self { studio.let_go(event.id) }}
   >
     <defs>
       <radialGradient id="glow">
