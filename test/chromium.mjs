@@ -10,7 +10,11 @@ import { setTimeout as sleep } from "node:timers/promises";
 
 const patienceMs = 30_000;
 
+// While there's a fault, it's given each response in place of the site.
+export const connection = { fault: null };
+
 function serveSite(request, response) {
+  if (connection.fault) return connection.fault(response);
   const file = path.join(process.env.SITE, request.url === "/" ? "index.html" : request.url);
   if (!fs.existsSync(file)) return response.writeHead(404).end();
   response.setHeader("content-type", file.endsWith(".html") ? "text/html" : "text/javascript");
