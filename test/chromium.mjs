@@ -50,7 +50,11 @@ function controlsOf(send) {
       await step();
     }
   }
-  return { send, run, key, press, expectSoon };
+  async function middleOf(selector) {
+    const box = JSON.parse(await run(`JSON.stringify(document.querySelector('${selector}').getBoundingClientRect())`));
+    return { x: box.x + box.width / 2, y: box.y + box.height / 2 };
+  }
+  return { send, run, key, press, expectSoon, middleOf };
 }
 
 const chromium = [process.env.CHROME_PATH, process.env.CHROME, "chromium", "google-chrome"]

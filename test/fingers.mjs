@@ -9,12 +9,9 @@ const strike = '[aria-label="Strike"]';
 const bow = '[aria-label="Hold to bow"]';
 const find = (selector) => `document.querySelector('${selector}')`;
 
-async function play({ send, run, expectSoon }) {
+async function play({ send, run, expectSoon, middleOf }) {
   const touch = (type, ...touchPoints) => send("Input.dispatchTouchEvent", { type, touchPoints });
-  async function fingerOn(selector, id) {
-    const { x, y, width, height } = JSON.parse(await run(`JSON.stringify(${find(selector)}.getBoundingClientRect())`));
-    return { id, x: x + width / 2, y: y + height / 2 };
-  }
+  const fingerOn = async (selector, id) => ({ id, ...(await middleOf(selector)) });
   async function tap(selector, ...held) {
     const finger = await fingerOn(selector, 2);
     await touch("touchStart", ...held, finger);

@@ -11,13 +11,9 @@ const shows = (text) => `document.body.innerText.includes('${text}')`;
 // These are the browser's bits for the buttons that are down.
 const [none, left, right] = [0, 1, 2];
 
-async function play({ send, run, press, expectSoon }) {
+async function play({ send, run, press, expectSoon, middleOf }) {
   const mouse = (type, at, buttons, button = buttons & left ? "left" : "none") =>
     send("Input.dispatchMouseEvent", { type, ...at, button, buttons, clickCount: type === "mouseMoved" ? 0 : 1 });
-  async function middleOf(selector) {
-    const box = JSON.parse(await run(`JSON.stringify(document.querySelector('${selector}').getBoundingClientRect())`));
-    return { x: box.x + box.width / 2, y: box.y + box.height / 2 };
-  }
   async function sweep(from, buttons) {
     for (let x = 20; x <= 180; x += 20) await mouse("mouseMoved", { x: from.x + x, y: from.y }, buttons);
     await sleep(300);
