@@ -39,10 +39,8 @@ view Page() {
         } else {
           <p class="tagline">"Bend it into an S, and bow where the curve reverses."</p>
         }
-        if speaker.has_failed {
-          <p role="alert" class="warning">
-            "The sound couldn't start. It needs https and a recent browser."
-          </p>
+        if speaker.trouble is some(trouble) {
+          <p role="alert" class="warning">{trouble.message}</p>
         }
       </header>
       <Stage/>

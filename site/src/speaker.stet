@@ -13,15 +13,22 @@ pub data WebAudio {}
 
 pub WebAudio is Audio {
   fn state(self) -> Audio.state {
-    if window.supports("AudioContext") { :available } else { :missing }
+    // A page that isn't served by https has no worklets.
+    has_audio = window.supports("AudioContext") and window.supports("AudioWorkletNode")
+    if has_audio { :available } else { :missing }
   }
 }
 
 pub type Volume = Int where 0 <= it <= 100
 
+pub table Trouble | message: Str {
+  cannot_start    | "The sound couldn't start. It needs https and a recent browser."
+  not_loaded      | "The sound couldn't be loaded. Check your connection, and play to try again."
+}
+
 var context: AudioContext? = none
 pub var volume: Volume = 80
-pub var has_failed = false
+pub var trouble: Trouble? = none
 
 pub fn set_volume(percent: Volume) { @volume = percent }
 
@@ -31,27 +38,32 @@ pub action wake() {
 
   state = Audio.state()
   if state is not :available {
-    @has_failed = state is not :muted
+    @trouble = if state is :muted { none } else { :cannot_start }
   } else if @context is some(context) {
     if context.state != :running {
-      await context.resume() catch _ { @has_failed = true }
+      await context.resume() catch _ { @trouble = :cannot_start }
     }
   } else {
-    @context = AudioContext()
+    speak()
   }
 }
 
-task speak {
-  run while @context is not none
+action speak() {
+  restart if running
 
-  audio = @context else return
+  audio = AudioContext()
+  @context = audio
   sample_rate = F64(audio.sample_rate)
-  var (node, duet) = await sound.keep(audio, () => Duet(sample_rate), Duet.fill, channels: 2) else {
-    @has_failed = true
-    return
-  }
-
+  (own_so_far, partner_so_far) = studio.sounds()
+  kept = await sound.keep(
+    audio,
+    () => Duet.after(own_so_far, partner_so_far, sample_rate),
+    Duet.fill,
+    channels: 2,
+  )
+  var (node, duet) = kept else return give_up(audio)
   node.connect(audio.destination)
+  @trouble = none
   loop {
     (latest, gain) = (studio.sound, (F64(@volume) / 100.0).powi(2))
     (own, partner) = studio.collect_cues()
@@ -63,4 +75,15 @@ task speak {
       () => { await until studio.sound.hushes != latest.hushes },
     )
   }
+}
+
+// A context remembers that its script failed to load, so the next try needs a new one.
+action give_up(audio: AudioContext) {
+  overlap if running
+
+  // Closing it would fail a `resume` that's under way.
+  wake.stop()
+  @context = none
+  @trouble = :not_loaded
+  await audio.close()
 }

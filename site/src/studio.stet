@@ -2,7 +2,7 @@
 import ./held
 import ./rules/bend { Bend }
 import ./rules/grip { Grip, Pointer, is_freshly_pinned, is_on_knob, is_slip }
-import ./rules/instrument { Hands, Instrument }
+import ./rules/instrument { Hands, Instrument, Sound }
 import ./rules/lever
 import ./rules/moves { FrameTime, Move, longest_frame_micros, longest_take_ms }
 import ./rules/performance { Cue, Performance, Recording, Replay }
@@ -76,6 +76,8 @@ fn make(move: Move) {
 }
 
 fn ms_since(start: MonotonicTime) -> Int { (Clock.monotonic() - start).ms() }
+
+pub fn sounds() -> (Sound, Sound) { (@sound, @partner.sound()) }
 
 // Returns each saw's sounds that are still to be heard, ending with its present one.
 pub fn collect_cues() -> (List<Cue>, List<Cue>) {

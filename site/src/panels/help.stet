@@ -3,13 +3,18 @@ import widgets/dialog
 import widgets/shortcuts
 import ../keys
 import ../rules/shelf { pad_count }
+import ../speaker
 
 pub view Help() {
   var is_open = false
 
   <button on.click={@is_open = true}>"How does a saw sing?"</button>
   if @is_open {
-    <dialog.Dialog aria-label="How a saw sings" on.close={@is_open = false}>
+    <dialog.Dialog
+      aria-label="How a saw sings"
+      on.close={@is_open = false}
+      on.keydown={speaker.wake()}
+    >
       <div class="stack">
         <h2 tabindex="-1" autofocus>"How a saw sings"</h2>
         <p>

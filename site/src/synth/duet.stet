@@ -31,6 +31,14 @@ pub fn Duet.new(sample_rate: F64) -> Duet {
   }
 }
 
+// Joins two saws that have got as far as these sounds, so that their earlier blows aren't heard.
+pub fn Duet.after(own: Sound, partner: Sound, sample_rate: F64) -> Duet {
+  var duet = Duet(sample_rate)
+  duet.own.voice.skip_to(own)
+  duet.partner.voice.skip_to(partner)
+  duet
+}
+
 // Each saw's cues are oldest first. The volume is from 0 to 1.
 pub fn Duet.tell(edit self, own: [Cue], partner: [Cue], volume: F64) {
   @volume = volume

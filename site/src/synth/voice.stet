@@ -58,6 +58,8 @@ fn resonators(modes: [(F64, F64)], sample_rate: F64) -> List<Resonator> {
   modes.map(((hertz, seconds)) => Resonator(hertz, seconds, sample_rate))
 }
 
+pub fn Voice.skip_to(edit self, sound: Sound) { @told = sound }
+
 // The volume is from 0 to 1.
 pub fn Voice.tell(edit self, sound: Sound, volume: F64) {
   if sound.clanks != @told.clanks { _ = ring(edit @clank, 0.25) }
