@@ -44,6 +44,11 @@ async function play({ send, run, key, press, expectSoon }) {
     await send("Input.dispatchKeyEvent", { type: "keyDown", key: typed, code: "Digit1", modifiers });
     await expectSoon(`${shows("30.0°")} && ${shows("80.0%")}`);
   }
+
+  await send("Page.navigate", { url });
+  await expectSoon(`${shows("742.2 Hz")} && !${shows("Alive for")}`);
+  await send("Input.dispatchKeyEvent", { type: "keyDown", key: "Ы", code: "KeyS", modifiers: shift });
+  await expectSoon(shows("Alive for"));
 }
 
 await inChromium(play);

@@ -1,5 +1,8 @@
 import test_tabs { BrowserTab, css, open_tab, wait }
-import ../helpers { center_of, hold, is_bowing, is_sounding, points_of, set_bend, text_of }
+import ../helpers {
+  center_of, hold, is_bowing, is_recording, is_sounding, open_at, points_of, record_a_strike,
+  set_bend, take_list, text_of,
+}
 import ../speaker { Audio }
 
 with test_tabs, Audio = helpers.Muted {}
@@ -138,4 +141,30 @@ test "keys with Ctrl, Alt or ⌘ are left to the browser" {
   modifier = each("ctrl", "alt", "meta")
   for key in ["s", "1"] { tab.press("{modifier}+{key}") }
   expect not is_sounding(tab) and tab.is_visible("Save to pad 1")
+}
+
+test "with Shift down, S strikes, E eases and R records" {
+  tab = open_at(10)
+  set_bend(tab, 215, 700)
+  tab.press("ctrl+shift+s")
+  expect not is_sounding(tab)
+  tab.press("shift+s")
+  expect is_sounding(tab)
+  tab.press("shift+e")
+  expect text_of(tab, ".figure") == "19.9° | 70.8%"
+  tab.press("shift+r")
+  expect is_recording(tab)
+  wait(1s)
+  tab.press("shift+r")
+  expect not is_recording(tab) and take_list(tab) == "Take 1 | 0:01"
+}
+
+test "capitals in a take's name only type" {
+  tab = open_at(10)
+  record_a_strike(tab)
+  tab.reload()
+  tab.click("Rename Take 1")
+  for key in ["shift+s", "shift+e", "shift+r", "enter"] { tab.press(key) }
+  expect take_list(tab) == "SER | 0:01" and text_of(tab, ".figure") == "20.0° | 70.0%"
+  expect not is_sounding(tab) and not is_recording(tab)
 }
