@@ -42,3 +42,17 @@ test meant {
   "", "KeyS"             => ""
   "s", ""                => "s"
 }
+
+test "with Shift, a sign goes by its place, unless it's Dvorak's" {
+  (typed, place, expected) = each(
+    ("«", "KeyS", "s"),
+    (";", "KeyS", "s"),
+    ("Unidentified", "KeyR", "r"),
+    (">", "KeyE", ">"),
+    (";", "KeyW", ";"),
+    ("O", "KeyS", "O"),
+    ("Dead", "KeyE", "Dead"),
+    ("Escape", "Escape", "Escape"),
+  )
+  expect meant(typed, place, is_shifted: true) == expected and meant(typed, place) == typed
+}
