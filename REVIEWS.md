@@ -1,5 +1,7 @@
 # Reviews
 
+Each review describes the page as it was then. What they found has since been mended, or is among README.md's limits.
+
 ## 2027-01-08, at 99491c1
 
 I played the built page in Chromium, in real time, with keys, a mouse and emulated touch. Both bugs below were seen there. I didn't try a real phone, another browser, two tabs, a full disk or a three-minute take, or judge the sound by ear.
