@@ -1,7 +1,9 @@
 #!/usr/bin/env node
 // Cuts the built page's connection before its sound has loaded, and listens once it's back.
 import assert from "node:assert";
-import { connection, inChromium, url } from "./chromium.mjs";
+import fs from "node:fs";
+import path from "node:path";
+import { connection, inChromium, profile, url } from "./chromium.mjs";
 import { addMeter } from "./meter.mjs";
 
 const warning = "(document.querySelector('header .warning')?.innerText ?? '')";
@@ -103,6 +105,25 @@ async function play({ send, run, key, press, expectSoon, middleOf }) {
     assert.equal(await run("contexts.filter((it) => it.state !== 'closed').length"), 1);
     await run("document.querySelector('dialog button')?.click(); slide('curl', 700)");
     await expectSoon("hears(739, 746)", strike);
+  }
+
+  // A file is made by a worker, whose script is loaded at the first download.
+  const download = () => run(`document.querySelector('[aria-label="Download Take 1"]').click()`);
+  await send("Page.setDownloadBehavior", { behavior: "allow", downloadPath: profile });
+  await open();
+  await press("r", "KeyR");
+  await expectSoon(isRecording);
+  await strike();
+  await press("r", "KeyR");
+  await expectSoon("window.audioTime && document.querySelector('.take-name') !== null");
+  connection.fault = faults[0];
+  await download();
+  await expectSoon(`document.body.innerText.includes("The file for Take 1 couldn't be made. Try again.")`);
+  assert(await run("!document.body.innerText.includes('Making the file')"), "It still says that it's making the file");
+  connection.fault = null;
+  await download();
+  for (const start = Date.now(); !fs.existsSync(path.join(profile, "Take 1.wav")); await listenFor(0.2)) {
+    assert(Date.now() - start < 30_000, "The file never came");
   }
 
   // Without https, a browser has no worklets.

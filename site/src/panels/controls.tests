@@ -168,3 +168,53 @@ test "capitals in a take's name only type" {
   expect take_list(tab) == "SER | 0:01" and text_of(tab, ".figure") == "20.0° | 70.0%"
   expect not is_sounding(tab) and not is_recording(tab)
 }
+
+test "A and D together leave the bow where it is, or to its guide" {
+  tab = open_at(10)
+  set_bend(tab, 440, 350)
+  behind = center_of(tab, ".contact")
+  for key in ["a", "d"] { tab.key_down(key) }
+  wait(1s)
+  for button in ["To heel", "To tip"] { expect tab.attribute(button, "aria-pressed") == "true" }
+  expect center_of(tab, ".contact") == behind and gap_to_spot(tab) > 100.0
+  tab.click("Guide my bow")
+  wait(1s)
+  expect gap_to_spot(tab) < 1e-6
+}
+
+test "with no S, the advice says which way to draw the knob" {
+  tab = open_at(10)
+  for (dip, curl, way) in [
+    (300, 0, "toward"), (-120, 100, "down and toward"), (0, 0, "down and toward"),
+  ] {
+    set_bend(tab, dip, curl)
+    expect text_of(tab, ".advice") == "The curve never reverses. Draw the knob {way} the handle."
+  }
+}
+
+test "Enter on Hold to bow draws the bow for as long as it's down" {
+  tab = open_at(10)
+  tab.focus("Hold to bow")
+  tab.key_down("enter")
+  wait(1s)
+  expect is_sounding(tab) and tab.has_text(css(".advice"), "It sings")
+  tab.key_up("enter")
+  expect not is_bowing(tab) and is_sounding(tab)
+}
+
+test "letting go of ⌘ lets go of every key" {
+  tab = open_at(10)
+  for key in ["space", "w"] { tab.key_down(key) }
+  expect tab.count(css(".keys [aria-pressed=true]")) == 2
+  hold(tab, "meta", 100ms)
+  expect tab.count(css(".keys [aria-pressed=true]")) == 0
+}
+
+test "Shift with Escape is left to the browser" {
+  tab = open_at(10)
+  for key in ["r", "s", "shift+escape"] { tab.press(key) }
+  wait(1s)
+  expect is_recording(tab)
+  tab.press("escape")
+  expect not is_recording(tab) and take_list(tab) == "Take 1 | 0:01"
+}

@@ -1,6 +1,6 @@
 import random
 import test_tabs { BrowserTab, TabStorageArea, css, open_blank_tab, open_tab, wait }
-import ../helpers { attribute_of, choose_saw, is_sounding, set_bend, text_of }
+import ../helpers { attribute_of, choose_saw, hold, open_at, is_sounding, set_bend, text_of }
 import ../rules/saw { Saw }
 import ../speaker { Audio }
 
@@ -288,4 +288,16 @@ test "two tabs' pads agree with one plain table" {
       expect shown.texts(css(".pad:not(.vacant) small")) == full_pads.map(pad => "{pad}")
     }
   }
+}
+
+fn lit_pads(tab: BrowserTab) -> Text { text_of(tab, ".pad[aria-pressed=true] small") }
+
+test "each pad that holds the present settings is lit, even through a tremble" {
+  tab = open_at(20)
+  for key in ["1", "2"] { tab.press(key) }
+  expect lit_pads(tab) == "1 | 2"
+  tab.type("Dip", "201")
+  expect lit_pads(tab) == ""
+  tab.press("2")
+  always(() => lit_pads(tab) == "1 | 2", () => hold(tab, "w", 1s))
 }

@@ -1,6 +1,10 @@
 import test_tabs { BrowserTab, css, open_tab, wait }
-import ../helpers { center_of, choose_saw, hold, is_bowing, is_sounding, points_of, text_of }
+import ../helpers {
+  center_of, choose_saw, hold, hold_knob, millimeters_a_pixel, open_at, point_to, is_bowing,
+  is_sounding, points_of, text_of,
+}
 import ../speaker { Audio }
+import ../rules/vector { Vector }
 
 with test_tabs, Audio = helpers.Muted {}
 
@@ -102,4 +106,31 @@ test "hiding the tab keeps a player's place in a tune, and isn't a break" {
   tab.key_down("space")
   for _ in 0..16 { move_to_amber_line(tab) }
   expect tab.is_visible("You played Greensleeves, and the note never died.")
+}
+
+test "a tune that's being tried goes on with the same saw, and ends with another" {
+  tab = open_at(10)
+  tab.click("Try Greensleeves")
+  choose_saw(tab, "Carpenter")
+  expect tab.is_visible("Greensleeves: sound the amber line. 18 to go.")
+  expect tab.count(css(".wanted")) == 1
+  choose_saw(tab, "Tenon")
+  expect tab.count(css(".rehearsal, .wanted")) == 0
+}
+
+test "the ghost plays on under a still knob or on the same saw, and stops for a drag or E" {
+  tab = open_at(10)
+  tab.click("Hear Swan Lake")
+  wait(800ms)
+  knob = hold_knob(tab)
+  expect is_bowing(tab) and tab.is_visible("The ghost is playing Swan Lake.")
+  point_to(tab, knob + Vector { y: 20.0 * millimeters_a_pixel(tab) })
+  expect not is_bowing(tab) and is_sounding(tab) and tab.count(css(".rehearsal")) == 0
+  tab.pointer_up()
+
+  tab.click("Hear Swan Lake")
+  choose_saw(tab, "Carpenter")
+  expect is_bowing(tab) and tab.is_visible("The ghost is playing Swan Lake.")
+  tab.press("e")
+  expect not is_bowing(tab) and is_sounding(tab) and tab.count(css(".rehearsal")) == 0
 }
