@@ -1,5 +1,7 @@
 import test_tabs { css, open_tab, wait }
-import ./helpers { center_of, is_bowing, is_sounding, points_of, set_bend, text_of }
+import ./helpers {
+  center_of, is_bowing, is_sounding, open_at, points_of, set_bend, settings, text_of,
+}
 import ./rules/vector { Vector }
 import ./speaker { Audio }
 
@@ -37,7 +39,7 @@ test "a blade that's drawn with no reversal has no sweet spot and no note" {
 test "the readout gives the note and the settings" {
   tab = open_tab("/")
   set_bend(tab, 305, 450)
-  expect text_of(tab, ".figure") == "30.5° | 45.0%"
+  expect settings(tab) == "30.5° | 45.0%"
   expect text_of(tab, ".note, .cents") == "A♯5 | 21 cents sharp"
   expect text_of(tab, ".readout dd") == "943.5 Hz | 12.4 s | 41.0 cm"
 }
@@ -67,8 +69,7 @@ type Doing = ringing | bowing | scraping | losing_the_s | hearing | trying
 
 test "whatever is being played, a tab that was hidden comes back silent, at the same bend" {
   set_time_limit(120s)
-  tab = open_tab("/")
-  tab.set_frame_rate(10)
+  tab = open_at(10)
   away = each(0s, 25s)
   for doing in Doing.all {
     set_bend(tab, 200, 700)
@@ -84,13 +85,13 @@ test "whatever is being played, a tab that was hidden comes back silent, at the 
 
     if doing != :losing_the_s { wait(300ms) }
     expect is_sounding(tab)
-    settings = text_of(tab, ".figure")
+    before = settings(tab)
     tab.hide()
     wait(away)
     tab.show()
     for _ in 0..6 {
       expect not is_sounding(tab) and tab.count(css(".bow.drawn, .ghost, .clank")) == 0
-      expect text_of(tab, ".figure") == settings
+      expect settings(tab) == before
       wait(100ms)
     }
 
@@ -120,8 +121,7 @@ test "on a phone, the saw and its keys fit one screen, and two fingers can play 
 
 test "clicking and typing at random breaks nothing" {
   set_time_limit(120s)
-  tab = open_tab("/")
-  tab.set_frame_rate(4)
+  tab = open_at(4)
   tab.run_random_steps(60)
 }
 

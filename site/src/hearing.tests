@@ -1,9 +1,11 @@
 // The ghost's replay of a take.
 import test_tabs { css, wait }
 import ./helpers {
-  attribute_of, center_of, choose_saw, hold, is_bowing, is_recording, is_sounding, number, open_at,
-  points_of, record_a_strike, record_the_glide, saw_and_settings, set_bend, take_list, text_of,
+  attribute_of, center_of, choose_saw, hide_and_show, hold, hold_knob, is_bowing, is_recording,
+  is_sounding, number, open_at, point_to, points_of, record_a_strike, record_the_glide,
+  saw_and_settings, set_bend, take_list, text_of,
 }
+import ./rules/vector { Vector }
 import ./speaker { Audio }
 
 with test_tabs, Audio = helpers.Muted {}
@@ -99,11 +101,9 @@ test "a drag, a tremble, a guided bow and a change of saw all end as they were p
   tab.click("Guide my bow")
   tab.press("r")
   for key in ["space", "w"] { tab.key_down(key) }
-  knob = center_of(tab, ".knob")
-  tab.point_at(css(".stage"), knob.x, knob.y)
-  tab.pointer_down()
+  knob = hold_knob(tab)
   for step in 1..=8 {
-    tab.point_at(css(".stage"), knob.x, knob.y + 9.0 * F64(step))
+    point_to(tab, knob + Vector { y: 9.0 * F64(step) })
     wait(40ms)
   }
 
@@ -114,13 +114,13 @@ test "a drag, a tremble, a guided bow and a change of saw all end as they were p
   wait(1s)
   tab.key_up("space")
   tab.press("r")
-  (settings, edge) = (saw_and_settings(tab), points_of(tab, ".edge"))
+  (ending, edge) = (saw_and_settings(tab), points_of(tab, ".edge"))
   bow = center_of(tab, ".contact")
   tab.reload()
   tab.set_frame_rate(heard_at)
   tab.click("Hear Take 1")
   wait(2s)
-  expect saw_and_settings(tab) == settings and points_of(tab, ".edge") == edge
+  expect saw_and_settings(tab) == ending and points_of(tab, ".edge") == edge
   expect center_of(tab, ".contact") == bow and is_sounding(tab)
 }
 
@@ -144,10 +144,7 @@ test "a take stops when it's told to, when the player takes the saw, or when som
       8 => tab.click("Hear Swan Lake")
       9 => tab.click("Try Swan Lake")
       10 => tab.press("r")
-      else => {
-        tab.hide()
-        tab.show()
-      }
+      else => hide_and_show(tab)
     }
 
     expect tab.is_visible("Hear Take 1") and tab.count(css(".playback")) == 0

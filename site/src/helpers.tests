@@ -1,4 +1,4 @@
-// Ways for the page tests to read the page back.
+// Ways for the page tests to play the page, and to read it back.
 import test_tabs { BrowserTab, css, open_tab, wait }
 import ./rules/bend { Bend }
 import ./rules/vector { Vector }
@@ -10,12 +10,21 @@ pub Muted is Audio {
   fn state(self) -> Audio.state { :muted }
 }
 
-pub fn set_bend(tab: BrowserTab, dip: Int, curl: Int) {
+pub fn slide_to(tab: BrowserTab, dip: Int, curl: Int) {
   tab.type("Dip", "{dip}")
   tab.type("Curl", "{curl}")
+}
+
+// This also waits for the blade to get there.
+pub fn set_bend(tab: BrowserTab, dip: Int, curl: Int) {
+  slide_to(tab, dip, curl)
   wait(1s)
 }
 
+// The figures beside the sliders, such as "20.0° | 70.0%".
+pub fn settings(tab: BrowserTab) -> Text { text_of(tab, ".figure") }
+
+// Where the sliders themselves stand, for a test that calculates with it.
 pub fn shown_bend(tab: BrowserTab) -> Bend {
   (some(dip), some(curl)) =
     (tab.value("Dip").to_int(), tab.value("Curl").to_int()) else panic("a slider has no number")
@@ -69,6 +78,11 @@ pub fn is_bowing(tab: BrowserTab) -> Bool {
   tab.count(css(".bow.drawn")) == 1
 }
 
+pub fn hide_and_show(tab: BrowserTab) {
+  tab.hide()
+  tab.show()
+}
+
 pub fn choose_saw(tab: BrowserTab, title: Str) { tab.click(css(".saws button", showing: title)) }
 
 // Each take's name and length.
@@ -91,11 +105,11 @@ pub fn open_at(frame_rate: Int) -> BrowserTab {
 }
 
 pub fn saw_and_settings(tab: BrowserTab) -> Text {
-  text_of(tab, ".saws [aria-pressed=true] span, .figure")
+  "{text_of(tab, ".saws [aria-pressed=true] span")} | {settings(tab)}"
 }
 
-// Sets up as the ticket's cases do, and records the first case's take: a strike of F♯5 at 1 second,
-// a glide to pad 1's G♯5 at 3, and an end at 5.
+// Saves G♯5 to pad 1, and records a take of five seconds: a strike of F♯5 at 1 second, and a glide
+// to the pad at 3.
 pub fn record_the_glide(tab: BrowserTab) {
   set_bend(tab, 300, 800)
   tab.press("1")

@@ -2,7 +2,7 @@
 import test_tabs { BrowserTab, css, wait }
 import ./helpers {
   center_of, choose_saw, hold_knob, is_sounding, millimeters_a_pixel, number, open_at, point_to,
-  record_the_glide, set_bend, shown_bend, text_of,
+  record_the_glide, set_bend, settings, shown_bend, text_of,
 }
 import ./rules/lever
 import ./rules/tuning { tuned }
@@ -13,7 +13,6 @@ with test_tabs, Audio = helpers.Muted {}
 
 const switch = "Keep me in tune"
 
-fn settings(tab: BrowserTab) -> Text { text_of(tab, ".figure") }
 fn pitch(tab: BrowserTab) -> Text { tab.texts(css(".readout dd"))[0] }
 fn is_silent(tab: BrowserTab) -> Bool { tab.count(css(".alive, .clank")) == 0 }
 

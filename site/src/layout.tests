@@ -1,5 +1,5 @@
 // What's on the screen, in windows of different sizes.
-import test_tabs { BoundingBox, BrowserTab, css, open_tab, wait }
+import test_tabs { BoundingBox, BrowserTab, css, wait }
 import ./helpers { center_of, is_sounding, open_at, record_a_strike, set_bend, text_of }
 import ./rules/vector { Vector }
 import ./speaker { Audio }
@@ -16,8 +16,7 @@ fn is_within(box: BoundingBox, width: Int, height: Int) -> Bool {
 test "on a phone that's held sideways, two fingers can play with no scrolling" {
   set_time_limit(120s)
   (width, height) = each((844, 390), (667, 375))
-  tab = open_tab("/")
-  tab.set_frame_rate(10)
+  tab = open_at(10)
   tab.resize(width, height)
   if each(false, true) {
     tab.click("Try Greensleeves")
@@ -54,8 +53,7 @@ fn expect_all_in_view(tab: BrowserTab, width: Int, height: Int) {
 test "a low window shows all that's played with, none on another, and its keys stay still" {
   set_time_limit(120s)
   (width, height) = each((844, 390), (667, 375), (568, 320), (750, 330), (932, 430), (1280, 450))
-  tab = open_tab("/")
-  tab.set_frame_rate(4)
+  tab = open_at(4)
   tab.resize(width, height)
   expect_all_in_view(tab, width, height)
   expect not tab.overflows_horizontally(css("html"))
@@ -82,8 +80,7 @@ const far_bends = [(460, 40), (-120, 1000), (-110, 420)]
 
 test "at every size of window, the mark is in view and nothing covers it" {
   set_time_limit(120s)
-  tab = open_tab("/")
-  tab.set_frame_rate(4)
+  tab = open_at(4)
   for i, (dip, curl) in far_bends {
     set_bend(tab, dip, curl)
     tab.press("{i + 1}")
@@ -109,8 +106,7 @@ test "at every size of window, the mark is in view and nothing covers it" {
 
 test "on a phone, the Record button and its time are on screen with the saw" {
   (width, height) = each((667, 375), (390, 844), (320, 680))
-  tab = open_tab("/")
-  tab.set_frame_rate(4)
+  tab = open_at(4)
   tab.resize(width, height)
   keys = tab.bounding_boxes(css(".keys button"))
   tab.tap("Record")
@@ -123,8 +119,7 @@ test "on a phone, the Record button and its time are on screen with the saw" {
 
 test "a take with a long name shows its progress on a phone, and moves none of the keys" {
   set_time_limit(120s)
-  tab = open_tab("/")
-  tab.set_frame_rate(4)
+  tab = open_at(4)
   record_a_strike(tab)
   name = "W".repeat(40)
   tab.click("Rename Take 1")

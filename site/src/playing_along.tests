@@ -1,8 +1,8 @@
 // A take on the second saw. These tests can't hear it, so test/duet.mjs does.
 import test_tabs { css, wait }
 import ./helpers {
-  choose_saw, hold, is_recording, is_sounding, open_at, record_the_glide, saw_and_settings,
-  set_bend, take_list, text_of,
+  choose_saw, hide_and_show, hold, is_recording, is_sounding, open_at, record_the_glide,
+  saw_and_settings, set_bend, take_list, text_of,
 }
 import ./speaker { Audio }
 
@@ -41,10 +41,7 @@ test "Stop, Escape, hiding the tab, deleting it, or starting anything else stops
     match way {
       0 => tab.click("Stop Take 1")
       1 => tab.press("escape")
-      2 => {
-        tab.hide()
-        tab.show()
-      }
+      2 => hide_and_show(tab)
       3 => tab.click("Hear Swan Lake")
       4 => tab.click("Try Swan Lake")
       5 => tab.click("Hear Take 1")

@@ -1,8 +1,8 @@
 // Pressing buttons with a finger, while others are down.
 import test_tabs { BrowserTab, css, open_blank_tab, wait }
 import ./helpers {
-  center_of, is_bowing, is_recording, is_sounding, millimeters_a_pixel, set_bend, take_list,
-  text_of,
+  center_of, is_bowing, is_recording, is_sounding, millimeters_a_pixel, set_bend, settings,
+  take_list, text_of,
 }
 import ./speaker { Audio }
 
@@ -71,7 +71,7 @@ test "on a tablet, a second finger presses a pad and a switch while the first bo
   set_bend(tab, 200, 700)
   put_down(tab, "Hold to bow", 1)
   tap_with_another_finger(tab, "Pad 1: G♯5 −14")
-  expect text_of(tab, ".figure") == "30.0° | 80.0%" and is_bowing(tab)
+  expect settings(tab) == "30.0° | 80.0%" and is_bowing(tab)
   tap_with_another_finger(tab, "Guide my bow")
   expect tab.attribute("Guide my bow", "aria-pressed") == "true" and is_bowing(tab)
 }
@@ -128,9 +128,9 @@ test "each kind of button acts once, however it's pressed" {
   expect text_of(tab, ".take-name") == "Take 1" and not is_recording(tab)
   press(tab, "Save to pad 1", way)
   press(tab, "Ease into tune", way)
-  expect text_of(tab, ".figure") == "20.0° | 71.6%"
+  expect settings(tab) == "20.0° | 71.6%"
   press(tab, "Pad 1: F♯5", way)
-  expect text_of(tab, ".figure") == "20.0° | 70.0%"
+  expect settings(tab) == "20.0° | 70.0%"
   press(tab, "Clear pad 1", way)
   expect tab.count(css(".pad.vacant")) == 8
   press(tab, "Undo", way)

@@ -1,7 +1,7 @@
 import test_tabs { BrowserTab, css, open_tab, wait }
 import ../helpers {
-  center_of, hold, is_bowing, is_recording, is_sounding, open_at, points_of, record_a_strike,
-  set_bend, take_list, text_of,
+  center_of, hide_and_show, hold, is_bowing, is_recording, is_sounding, open_at, points_of,
+  record_a_strike, set_bend, settings, take_list, text_of,
 }
 import ../speaker { Audio }
 
@@ -86,8 +86,7 @@ test "leaving the tab lifts the bow" {
   tab = open_tab("/")
   tab.key_down("space")
   expect is_bowing(tab)
-  tab.hide()
-  tab.show()
+  hide_and_show(tab)
   expect not is_bowing(tab)
 }
 
@@ -100,7 +99,7 @@ test "hiding the tab ends the note with no clank, and leaves the bend" {
   tab.show()
   wait(100ms)
   expect not is_sounding(tab) and tab.count(css(".clank")) == 0
-  expect text_of(tab, ".figure") == "20.0° | 70.0%"
+  expect settings(tab) == "20.0° | 70.0%"
   tab.press("s")
   wait(100ms)
   expect is_sounding(tab) and text_of(tab, ".note") == "F♯5"
@@ -151,7 +150,7 @@ test "with Shift down, S strikes, E eases and R records" {
   tab.press("shift+s")
   expect is_sounding(tab)
   tab.press("shift+e")
-  expect text_of(tab, ".figure") == "19.9° | 70.8%"
+  expect settings(tab) == "19.9° | 70.8%"
   tab.press("shift+r")
   expect is_recording(tab)
   wait(1s)
@@ -165,7 +164,7 @@ test "capitals in a take's name only type" {
   tab.reload()
   tab.click("Rename Take 1")
   for key in ["shift+s", "shift+e", "shift+r", "enter"] { tab.press(key) }
-  expect take_list(tab) == "SER | 0:01" and text_of(tab, ".figure") == "20.0° | 70.0%"
+  expect take_list(tab) == "SER | 0:01" and settings(tab) == "20.0° | 70.0%"
   expect not is_sounding(tab) and not is_recording(tab)
 }
 

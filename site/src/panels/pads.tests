@@ -1,6 +1,9 @@
 import random
 import test_tabs { BrowserTab, TabStorageArea, css, open_blank_tab, open_tab, wait }
-import ../helpers { attribute_of, choose_saw, hold, open_at, is_sounding, set_bend, text_of }
+import ../helpers {
+  attribute_of, choose_saw, hold, is_sounding, open_at, set_bend, settings, shown_bend, slide_to,
+  text_of,
+}
 import ../rules/saw { Saw }
 import ../speaker { Audio }
 
@@ -8,7 +11,7 @@ with test_tabs, Audio = helpers.Muted {}
 
 fn settings_note_and_shape(tab: BrowserTab) -> Text {
   wait(700ms)
-  text_of(tab, ".figure, .readout") + attribute_of(tab, ".edge", "points")
+  settings(tab) + text_of(tab, ".readout") + attribute_of(tab, ".edge", "points")
 }
 
 fn first_pads(tab: BrowserTab) -> Text { tab.texts(css(".pad span"))[..3].join(", ") }
@@ -45,7 +48,7 @@ test "saving in the middle of a glide or a tremble keeps the settings that are s
   tab.press("8")
   set_bend(tab, 0, 500)
   tab.press("8")
-  expect text_of(tab, ".figure") == "40.0° | 70.0%"
+  expect settings(tab) == "40.0° | 70.0%"
 }
 
 test "a ringing note slides to a saved bend" {
@@ -115,19 +118,18 @@ test "a player who hits a pad's × by mistake, and tries again, can still undo i
 
 test "no place on a pad loses its bend by being pressed twice" {
   set_time_limit(120s)
-  tab = open_tab("/")
-  tab.set_frame_rate(4)
+  tab = open_at(4)
   tab.resize(each(1280, 360), 1400)
   tab.press("1")
   pad = tab.bounding_box("Pad 1: F♯5")
   for across in [0.1, 0.5, 0.75, 0.9] {
     for down in [0.15, 0.4, 0.85] {
-      aim_at(tab, Bend { dip: 305, curl: 450 })
+      slide_to(tab, 305, 450)
       tab.point_at(css(".pads div:first-of-type"), across * pad.width, down * pad.height)
       press_twice(tab)
       if tab.is_visible("Undo") { tab.click("Undo") }
       tab.press("1")
-      expect aim_of(tab) == "200 700"
+      expect shown_bend(tab) == Bend { dip: 200, curl: 700 }
     }
   }
 }
@@ -175,18 +177,11 @@ test "the bends that an earlier version saved are kept, and stay cleared once th
   expect first_pads(tab) == "Save, Save, Save"
 }
 
-fn aim_of(tab: BrowserTab) -> Text { "{tab.value("Dip")} {tab.value("Curl")}" }
-
-fn aim_at(tab: BrowserTab, bend: Bend) {
-  tab.type("Dip", "{bend.dip}")
-  tab.type("Curl", "{bend.curl}")
-}
-
 fn expect_pads_give(tab: BrowserTab, bends: [(Saw, Int, Bend)]) {
   for (saw, pad, bend) in bends {
     choose_saw(tab, saw.title)
     tab.press("{pad}")
-    expect aim_of(tab) == "{bend.dip} {bend.curl}"
+    expect shown_bend(tab) == bend
   }
 }
 
@@ -201,7 +196,7 @@ test "a bend that can't be read costs only its own pad" {
 
   for (saw, pad, bend) in [(Saw.carpenter, 3, Bend { dip: 123, curl: 600 })] + kept {
     choose_saw(tab, saw.title)
-    aim_at(tab, bend)
+    slide_to(tab, bend.dip, bend.curl)
     tab.press("{pad}")
   }
 
@@ -218,7 +213,7 @@ test "a bend that can't be read costs only its own pad" {
   expect_pads_give(tab, kept)
 
   fourth = Bend { dip: 44, curl: 444 }
-  aim_at(tab, fourth)
+  slide_to(tab, fourth.dip, fourth.curl)
   tab.press("4")
   expect tab.count(css(".pads .warning")) == 0
   tab.reload()
@@ -232,7 +227,7 @@ test "every pad of every saw keeps a bend of its own through a reload" {
   for saw in Saw.all {
     choose_saw(tab, saw.title)
     for pad in 1..=8 {
-      aim_at(tab, Bend { dip: -pad, curl: Int(saw) })
+      slide_to(tab, -pad, Int(saw))
       tab.press("{pad}")
     }
   }
@@ -242,7 +237,7 @@ test "every pad of every saw keeps a bend of its own through a reload" {
     choose_saw(tab, saw.title)
     for pad in 1..=8 {
       tab.click(css(".pads div:nth-of-type({pad}) .pad"))
-      expect aim_of(tab) == "{-pad} {Int(saw)}"
+      expect shown_bend(tab) == Bend { dip: -pad, curl: Int(saw) }
     }
   }
 }
@@ -264,7 +259,7 @@ test "two tabs' pads agree with one plain table" {
     player = dice.below(2)
     (tab, saw) = (tabs[player], saws[player])
     var aim = Bend { dip: turn, curl: 1000 - turn }
-    aim_at(tab, aim)
+    slide_to(tab, aim.dip, aim.curl)
     match moves[dice.below(moves.size)] {
       :press(pad) => {
         tab.press("{pad}")
@@ -282,7 +277,7 @@ test "two tabs' pads agree with one plain table" {
       }
     }
 
-    expect aim_of(tab) == "{aim.dip} {aim.curl}"
+    expect shown_bend(tab) == aim
     for i, shown in tabs {
       full_pads = List.filled_by(8, at => at + 1).filter(pad => model.has((saws[i], pad)))
       expect shown.texts(css(".pad:not(.vacant) small")) == full_pads.map(pad => "{pad}")

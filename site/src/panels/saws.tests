@@ -1,5 +1,5 @@
 import test_tabs { css, open_tab }
-import ../helpers { choose_saw, is_sounding, points_of, text_of }
+import ../helpers { choose_saw, is_sounding, points_of, settings, text_of }
 import ../speaker { Audio }
 
 with test_tabs, Audio = helpers.Muted {}
@@ -14,7 +14,7 @@ test "the same bend sounds another note on another saw, among that saw's frets" 
   choose_saw(tab, "Timber")
   expect text_of(tab, ".note") == "A4" and tab.count(css(".fret")) == 24
   expect text_of(tab, ".saws [aria-pressed=true] span") == "Timber"
-  expect text_of(tab, ".figure") == "20.0° | 70.0%"
+  expect settings(tab) == "20.0° | 70.0%"
 }
 
 test "a note ends when its saw is put down, but not when it's chosen again" {

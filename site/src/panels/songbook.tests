@@ -1,21 +1,15 @@
 import test_tabs { BrowserTab, css, open_tab, wait }
 import ../helpers {
-  center_of, choose_saw, hold, hold_knob, millimeters_a_pixel, open_at, point_to, is_bowing,
-  is_sounding, points_of, text_of,
+  choose_saw, hide_and_show, hold, hold_knob, is_bowing, is_sounding, millimeters_a_pixel, open_at,
+  point_to, points_of, text_of,
 }
 import ../speaker { Audio }
 import ../rules/vector { Vector }
 
 with test_tabs, Audio = helpers.Muted {}
 
-fn open_at_low_frame_rate() -> BrowserTab {
-  tab = open_tab("/")
-  tab.set_frame_rate(10)
-  tab
-}
-
 test "the ghost plays a tune in time, and then lifts the bow" {
-  tab = open_at_low_frame_rate()
+  tab = open_at(10)
   tab.click("Hear Greensleeves")
   expect text_of(tab, ".rehearsal li") == "D5 | F5 | G5 | A5 | A♯5 | A5 | G5"
   wait(1500ms)
@@ -49,17 +43,16 @@ test "the ghost stops when it's told to, or when the player takes the saw" {
 }
 
 fn move_to_amber_line(tab: BrowserTab) {
-  (knob, point) = (center_of(tab, ".knob"), points_of(tab, ".wanted")[3])
-  tab.point_at(css(".stage"), knob.x, knob.y)
-  tab.pointer_down()
-  tab.point_at(css(".stage"), point.x, point.y)
+  point = points_of(tab, ".wanted")[3]
+  _ = hold_knob(tab)
+  point_to(tab, point)
   tab.pointer_up()
   wait(700ms)
 }
 
 test "a player who follows the amber lines finishes the tune, and is told of any break" {
   set_time_limit(120s)
-  tab = open_at_low_frame_rate()
+  tab = open_at(10)
   tab.click("Guide my bow")
   tab.click("Try Greensleeves")
   move_to_amber_line(tab)
@@ -79,25 +72,23 @@ test "a player who follows the amber lines finishes the tune, and is told of any
 }
 
 test "hiding the tab stops the ghost, and its note" {
-  tab = open_at_low_frame_rate()
+  tab = open_at(10)
   tab.click("Hear Greensleeves")
   wait(1s)
   expect is_sounding(tab)
-  tab.hide()
-  tab.show()
+  hide_and_show(tab)
   expect not is_bowing(tab) and not is_sounding(tab) and tab.count(css(".rehearsal, .clank")) == 0
 }
 
 test "hiding the tab keeps a player's place in a tune, and isn't a break" {
   set_time_limit(120s)
-  tab = open_at_low_frame_rate()
+  tab = open_at(10)
   tab.click("Guide my bow")
   tab.click("Try Greensleeves")
   tab.key_down("space")
   for _ in 0..2 { move_to_amber_line(tab) }
   expect tab.is_visible("Greensleeves: sound the amber line. 16 to go.") and is_sounding(tab)
-  tab.hide()
-  tab.show()
+  hide_and_show(tab)
   wait(1s)
   expect tab.is_visible("Greensleeves: sound the amber line. 16 to go.") and not is_sounding(tab)
   expect text_of(tab, ".rehearsal li:first-child") == "G5"

@@ -1,19 +1,32 @@
 import ./bend { Dip }
 import ./instrument { Hands }
 
-// Strikes a bend as its half second runs out, and plays on for a second.
-fn eased(saw: Saw, bend: Bend, frame_rate: Int, hands: Hands = Hands {}) -> (Instrument, Tuner) {
-  var instrument = Instrument(saw, bend), tuner = Tuner.off
-  now = Clock.monotonic()
-  tuner.toggle(now - 500ms)
-  instrument.strike()
-  for _ in 0..frame_rate {
-    if tuner.advance(instrument, hands.is_trembling, now) is some(aim) { instrument.aim_at(aim) }
-    instrument.advance(hands, 1.0 / F64(frame_rate))
-    expect instrument.blade.spot is not none and instrument.clanks == 0 and instrument.strikes == 1
-  }
+// A saw that's played with the switch on. `has_lost_s` is true once any frame has had no S.
+type Session { instrument: Instrument, tuner: Tuner, has_lost_s: Bool = false }
 
-  (instrument, tuner)
+// Strikes a bend as its half second runs out.
+fn Session.new(saw: Saw, bend: Bend) -> Session {
+  var session = Session { instrument: Instrument(saw, bend), tuner: :off }
+  session.tuner.toggle(Clock.monotonic() - 500ms)
+  session.instrument.strike()
+  session
+}
+
+fn Session.play(edit self, frames: Int, frame_rate: Int, is_trembling: Bool = false) {
+  for _ in 0..frames {
+    if @tuner.advance(@instrument, is_trembling, Clock.monotonic()) is some(aim) {
+      @instrument.aim_at(aim)
+    }
+
+    @instrument.advance(Hands { is_trembling }, 1.0 / F64(frame_rate))
+    if @instrument.blade.spot is none { @has_lost_s = true }
+  }
+}
+
+// Plays for a second, in which the S is kept and nothing is heard but the first strike.
+fn Session.ease(edit self, frame_rate: Int, is_trembling: Bool = false) {
+  @play(frame_rate, frame_rate, is_trembling: is_trembling)
+  expect not @has_lost_s and @instrument.clanks == 0 and @instrument.strikes == 1
 }
 
 // A search of every bend found these. From each, E's own glide loses the S at some frame rate.
@@ -29,8 +42,9 @@ const on_the_edge: List<(Saw, Int, Int)> = [
 test "easing along the edge of the S doesn't cut the corner" {
   (saw, dip, curl) = each(on_the_edge)
   bend = Bend { dip, curl }
-  (instrument, tuner) = eased(saw, bend, each(15, 60, 144, 360))
-  expect instrument.blade.bend == tuned(saw, bend) and tuner == :settled
+  var session = Session(saw, bend)
+  session.ease(each(15, 60, 144, 360))
+  expect session.instrument.blade.bend == tuned(saw, bend) and session.tuner == :settled
 }
 
 test "easing waits for the end of a tremble that would lose the S at the new bend" {
@@ -39,14 +53,11 @@ test "easing waits for the end of a tremble that would lose the S at the new ben
     (Saw.carpenter, Bend { dip: -96, curl: 344 }),
     (Saw.tenon, Bend { dip: 287, curl: 17 }),
   )
-  var (instrument, tuner) = eased(saw, bend, 60, hands: Hands { is_trembling: true })
-  expect instrument.aim == bend
-  for _ in 0..60 {
-    if tuner.advance(instrument, false, Clock.monotonic()) is some(aim) { instrument.aim_at(aim) }
-    instrument.advance(Hands {}, 1.0 / 60.0)
-  }
-
-  expect instrument.blade.bend == tuned(saw, bend) and instrument.clanks == 0
+  var session = Session(saw, bend)
+  session.ease(60, is_trembling: true)
+  expect session.instrument.aim == bend
+  session.ease(60)
+  expect session.instrument.blade.bend == tuned(saw, bend)
 }
 
 fn least_curl(saw: Saw, dip: Dip) -> Int {
@@ -57,15 +68,9 @@ fn least_curl(saw: Saw, dip: Dip) -> Int {
 
 // Trembles for `frames`, from when the half second runs out.
 fn trembled(bend: Bend, frame_rate: Int, frames: Int) -> Instrument {
-  now = Clock.monotonic()
-  var instrument = Instrument(:carpenter, bend), tuner = Tuner.waiting(now - 500ms)
-  instrument.strike()
-  for _ in 0..frames {
-    if tuner.advance(instrument, true, now) is some(aim) { instrument.aim_at(aim) }
-    instrument.advance(Hands { is_trembling: true }, 1.0 / F64(frame_rate))
-  }
-
-  instrument
+  var session = Session(:carpenter, bend)
+  session.play(frames, frame_rate, is_trembling: true)
+  session.instrument
 }
 
 test "a tremble that's losing the S already doesn't hold it up" {
@@ -91,8 +96,9 @@ test "just inside the S, easing keeps the S and ends where E does" (
   frame_rate: FrameRate,
 ) {
   bend = Bend { dip, curl: least_curl(saw, dip) + margin }
-  (instrument, _) = eased(saw, bend, frame_rate)
-  expect instrument.aim == tuned(saw, bend)
+  var session = Session(saw, bend)
+  session.ease(frame_rate)
+  expect session.instrument.aim == tuned(saw, bend)
 }
 
 test "it waits for the whole half second, and for a glide to end" {

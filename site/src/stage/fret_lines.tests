@@ -1,6 +1,6 @@
 import random
 import test_tabs { BrowserTab, css, open_tab }
-import ../helpers { attribute_of, choose_saw, set_bend, text_of }
+import ../helpers { attribute_of, choose_saw, open_at, set_bend, text_of }
 import ../speaker { Audio }
 
 with test_tabs, Audio = helpers.Muted {}
@@ -48,8 +48,7 @@ test "at any bend and size, the lit fret and the amber one are named, and every 
   set_time_limit(120s)
   (width, height) = each((1280, 800), (320, 640), (667, 375))
   var dice = random.new(width)
-  tab = open_tab("/")
-  tab.set_frame_rate(4)
+  tab = open_at(4)
   tab.resize(width, height)
   for saw in Saw.all {
     choose_saw(tab, saw.title)

@@ -1,8 +1,8 @@
 import random
 import test_tabs { BrowserTab, css, open_tab, wait }
 import ../helpers {
-  attribute_of, center_of, hold, hold_knob, is_sounding, millimeters_a_pixel, number, point_to,
-  points_of, set_bend, shown_bend, text_of,
+  attribute_of, center_of, hide_and_show, hold, hold_knob, is_sounding, millimeters_a_pixel, number,
+  open_at, point_to, points_of, set_bend, settings, shown_bend, text_of,
 }
 import ../rules/lever
 import ../rules/vector { Vector }
@@ -29,10 +29,10 @@ test "the knob follows a drag, and stays where it's let go" {
 
 test "taking the knob by its rim doesn't change the bend" {
   tab = open_tab("/")
-  (knob, before) = (center_of(tab, ".knob"), text_of(tab, ".figure"))
+  (knob, before) = (center_of(tab, ".knob"), settings(tab))
   tab.point_at(css(".stage"), knob.x + 12.0, knob.y + 12.0)
   tab.pointer_down()
-  expect text_of(tab, ".figure") == before
+  expect settings(tab) == before
   tab.point_at(css(".stage"), knob.x + 12.0, knob.y + 62.0)
   expect is_knob_at(tab, knob.x, knob.y + 50.0)
 }
@@ -67,7 +67,7 @@ test "a pad's bend outlasts a slip of the held knob, and the drag carries on fro
   tab.press("1")
   for slip in [1.0, -3.0] {
     point_to(tab, start + Vector { x: slip * pixel })
-    expect text_of(tab, ".figure") == "30.0° | 80.0%"
+    expect settings(tab) == "30.0° | 80.0%"
   }
 
   point_to(tab, start + Vector { y: -20.0 * pixel })
@@ -75,7 +75,7 @@ test "a pad's bend outlasts a slip of the held knob, and the drag carries on fro
   tab.press("1")
   tab.pointer_up()
   wait(700ms)
-  expect text_of(tab, ".figure") == "30.0° | 80.0%"
+  expect settings(tab) == "30.0° | 80.0%"
   expect text_of(tab, ".note, .cents") == "G♯5 | 14 cents flat"
 }
 
@@ -87,7 +87,7 @@ test "E's bend outlasts a slip of the held knob" {
   tab.press("e")
   point_to(tab, start + Vector { x: millimeters_a_pixel(tab) })
   wait(700ms)
-  expect text_of(tab, ".figure") == "19.9° | 70.8%"
+  expect settings(tab) == "19.9° | 70.8%"
   expect text_of(tab, ".note, .cents") == "F♯5 | in tune"
 }
 
@@ -103,8 +103,7 @@ test "whatever sets the bend in a drag, it stays for 4 pixels and then moves as 
   // The narrow window is tall, so that going to a slider doesn't scroll the saw away.
   (seed, width, height) = each((1, 1280, 800), (2, 390, 1500))
   var dice = random.new(seed)
-  tab = open_tab("/")
-  tab.set_frame_rate(4)
+  tab = open_at(4)
   tab.resize(width, height)
   tab.press("1")
   pixel = millimeters_a_pixel(tab)
@@ -146,7 +145,7 @@ test "putting the knob on a drawn fret sounds that fret's note, and lights it" {
   tab = open_tab("/")
   for name in ["C5", "G5", "C6"] {
     point = points_of(tab, ".fret[data-note={name}]")[4]
-    tab.point_at(css(".stage"), point.x, point.y)
+    point_to(tab, point)
     tab.pointer_down()
     tab.pointer_up()
     wait(700ms)
@@ -156,8 +155,7 @@ test "putting the knob on a drawn fret sounds that fret's note, and lights it" {
 }
 
 test "the ghost comes with the note, fades with it and goes with it" {
-  tab = open_tab("/")
-  tab.set_frame_rate(10)
+  tab = open_at(10)
   expect tab.count(css(".ghost")) == 0
   tab.press("s")
   expect number(attribute_of(tab, ".ghost", "opacity")) > 0.95
@@ -175,15 +173,13 @@ test "an arch that's struck or bowed shows a clank, and no ghost" {
 }
 
 test "hiding the tab lets go of the knob, and a new press drags it as usual" {
-  tab = open_tab("/")
-  tab.set_frame_rate(10)
+  tab = open_at(10)
   (knob, pixel) = (hold_knob(tab), millimeters_a_pixel(tab))
-  tab.hide()
-  tab.show()
+  hide_and_show(tab)
   tab.press("s")
   point_to(tab, knob + Vector { x: 100.0 * pixel })
   wait(1s)
-  expect text_of(tab, ".figure") == "20.0° | 70.0%" and is_sounding(tab)
+  expect settings(tab) == "20.0° | 70.0%" and is_sounding(tab)
   tab.pointer_up()
   point_to(tab, hold_knob(tab) + Vector { y: 50.0 })
   expect is_knob_at(tab, knob.x, knob.y + 50.0)

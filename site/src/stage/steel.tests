@@ -1,6 +1,6 @@
-import test_tabs { BrowserTab, css, open_tab, wait }
+import test_tabs { BrowserTab, css, wait }
 import ../../../test/protractor
-import ../helpers { center_of, choose_saw, number, points_of, set_bend }
+import ../helpers { center_of, choose_saw, number, open_at, points_of, set_bend, slide_to }
 import ../speaker { Audio }
 
 with test_tabs, Audio = helpers.Muted {}
@@ -32,8 +32,7 @@ fn checked_moves(tab: BrowserTab, frames: Int) -> Int {
 }
 
 fn open_with(saw: Saw) -> BrowserTab {
-  tab = open_tab("/")
-  tab.set_frame_rate(20)
+  tab = open_at(20)
   choose_saw(tab, saw.title)
   tab
 }
@@ -44,8 +43,7 @@ test "the mark keeps to the reversal in a glide, and as the S is lost and found"
   for (dip, curl, has_spot) in [
     (460, 60, true), (300, 0, false), (-100, 1000, true), (-120, 100, false),
   ] {
-    tab.type("Dip", "{dip}")
-    tab.type("Curl", "{curl}")
+    slide_to(tab, dip, curl)
     expect checked_moves(tab, 10) >= 2
     expect (checked_mark(tab) is not none) == has_spot
   }
