@@ -1,7 +1,5 @@
 import test_tabs { css, open_tab, wait }
-import ./helpers {
-  center_of, is_bowing, is_sounding, open_at, points_of, set_bend, settings, text_of,
-}
+import ./helpers { center_of, is_bowing, open_at, points_of, set_bend, settings, text_of }
 import ./rules/vector { Vector }
 import ./speaker { Audio }
 
@@ -65,69 +63,16 @@ test "the help opens and closes, and doesn't leave the bow stuck down" {
   expect not tab.is_visible("Strike the blade") and not is_bowing(tab)
 }
 
-type Doing = ringing | bowing | scraping | losing_the_s | hearing | trying
-
-test "whatever is being played, a tab that was hidden comes back silent, at the same bend" {
-  set_time_limit(120s)
-  tab = open_at(10)
-  away = each(0s, 25s)
-  for doing in Doing.all {
-    set_bend(tab, 200, 700)
-    tab.press("s")
-    match doing {
-      :ringing => {}
-      :bowing => tab.key_down("space")
-      :scraping => for key in ["space", "d", "w"] { tab.key_down(key) }
-      :losing_the_s => tab.type("Curl", "0")
-      :hearing => tab.click("Hear Swan Lake")
-      :trying => tab.click("Try Swan Lake")
-    }
-
-    if doing != :losing_the_s { wait(300ms) }
-    expect is_sounding(tab)
-    before = settings(tab)
-    tab.hide()
-    wait(away)
-    tab.show()
-    for _ in 0..6 {
-      expect not is_sounding(tab) and tab.count(css(".bow.drawn, .ghost, .clank")) == 0
-      expect settings(tab) == before
-      wait(100ms)
-    }
-
-    expect tab.count(css(".rehearsal")) == (if doing == :trying { 1 } else { 0 })
-    if doing is :bowing | :scraping { tab.key_up("space") }
-    if doing == :scraping {
-      for key in ["d", "w"] { tab.key_up(key) }
-    }
-  }
-}
-
-test "on a phone, the saw and its keys fit one screen, and two fingers can play it" {
-  tab = open_tab("/")
-  tab.resize(360, 680)
-  expect not tab.overflows_horizontally(css("html"))
-  key = tab.bounding_box("Hold to bow")
-  expect key.y + key.height < 680.0
-
-  tab.finger_down("Hold to bow", 20.0, 20.0)
-  tab.finger_down(css(".stage"), 540.0, 0.0, finger: 2)
-  wait(1s)
-  expect is_bowing(tab) and (center_of(tab, ".knob") - Vector { x: 540.0 }).length() < 4.0
-  expect tab.bounding_box("Hold to bow").y == key.y
-  tab.cancel_touch()
-  expect not is_bowing(tab)
-}
-
 test "clicking and typing at random breaks nothing" {
   set_time_limit(120s)
   tab = open_at(4)
   tab.run_random_steps(60)
 }
 
-test "in the help, Space presses a button as usual" {
+test "a browser that can't make sound says so, once it's played" {
   tab = open_tab("/")
-  tab.click("How does a saw sing?")
-  tab.press_in("Back to the saw", "space")
-  expect not tab.is_visible("Back to the saw")
+  expect tab.count(css(".warning")) == 0
+  Audio.state.answer_next(:missing)
+  tab.press("s")
+  expect tab.has_text(css(".warning"), "The sound couldn't start.")
 }

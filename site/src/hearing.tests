@@ -124,27 +124,42 @@ test "a drag, a tremble, a guided bow and a change of saw all end as they were p
   expect center_of(tab, ".contact") == bow and is_sounding(tab)
 }
 
+type Stop =
+  | button
+  | escape
+  | slider
+  | bow
+  | strike
+  | pad
+  | other_saw
+  | knob
+  | heard_tune
+  | tried_tune
+  | recording
+  | hidden_tab
+
 test "a take stops when it's told to, when the player takes the saw, or when something else starts" {
   set_time_limit(120s)
   tab = open_at(10)
   record_the_glide(tab)
-  for way in 0..12 {
+  for way in Stop.all {
+    Log.line("trying {way.name}")
     tab.click("Hear Take 1")
     wait(200ms)
     expect tab.is_visible("Stop Take 1")
     match way {
-      0 => tab.click("Stop Take 1")
-      1 => tab.press("escape")
-      2 => tab.type("Dip", "100")
-      3 => hold(tab, "space", 200ms)
-      4 => tab.press("s")
-      5 => tab.press("1")
-      6 => choose_saw(tab, "Tenon")
-      7 => tab.click(css(".stage"))
-      8 => tab.click("Hear Swan Lake")
-      9 => tab.click("Try Swan Lake")
-      10 => tab.press("r")
-      else => hide_and_show(tab)
+      :button => tab.click("Stop Take 1")
+      :escape => tab.press("escape")
+      :slider => tab.type("Dip", "100")
+      :bow => hold(tab, "space", 200ms)
+      :strike => tab.press("s")
+      :pad => tab.press("1")
+      :other_saw => choose_saw(tab, "Tenon")
+      :knob => tab.click(css(".stage"))
+      :heard_tune => tab.click("Hear Swan Lake")
+      :tried_tune => tab.click("Try Swan Lake")
+      :recording => tab.press("r")
+      :hidden_tab => hide_and_show(tab)
     }
 
     expect tab.is_visible("Hear Take 1") and tab.count(css(".playback")) == 0

@@ -150,6 +150,8 @@ test "turning the switch off leaves the bend where it is, and E still works" {
   expect settings(tab) == "24.4° | 72.1%"
 }
 
+type Change = bend | saw | switch
+
 test "a pad's bend stays exactly, until the bend or the saw changes or the switch goes on anew" {
   set_time_limit(120s)
   tab = open_in_tune()
@@ -159,16 +161,17 @@ test "a pad's bend stays exactly, until the bend or the saw changes or the switc
   tab.press("1")
   wait(1s)
   expect settings(tab) == "24.4° | 72.1%"
-  for way in 0..3 {
+  for way in Change.all {
+    Log.line("trying {way.name}")
     tab.type("Dip", "100")
     wait(200ms)
     for key in ["1", "s"] { tab.press(key) }
     wait(1500ms)
     expect settings(tab) == "26.0° | 70.8%" and text_of(tab, ".cents") == "39 cents sharp"
     match way {
-      0 => for dip in ["261", "260"] { tab.type("Dip", dip) }
-      1 => for saw in ["Tenon", "Carpenter"] { choose_saw(tab, saw) }
-      else => for _ in 0..2 { tab.click(switch) }
+      :bend => for dip in ["261", "260"] { tab.type("Dip", dip) }
+      :saw => for saw in ["Tenon", "Carpenter"] { choose_saw(tab, saw) }
+      :switch => for _ in 0..2 { tab.click(switch) }
     }
 
     wait(700ms)

@@ -1,6 +1,6 @@
 // What's on the screen, in windows of different sizes.
-import test_tabs { BoundingBox, BrowserTab, css, wait }
-import ./helpers { center_of, is_sounding, open_at, record_a_strike, set_bend, text_of }
+import test_tabs { BoundingBox, BrowserTab, css, open_tab, wait }
+import ./helpers { center_of, is_bowing, is_sounding, open_at, record_a_strike, set_bend, text_of }
 import ./rules/vector { Vector }
 import ./speaker { Audio }
 
@@ -11,6 +11,22 @@ fn is_within(box: BoundingBox, width: Int, height: Int) -> Bool {
     and box.x + box.width <= F64(width)
     and box.y >= 0.0
     and box.y + box.height <= F64(height)
+}
+
+test "on a phone, the saw and its keys fit one screen, and two fingers can play it" {
+  tab = open_tab("/")
+  tab.resize(360, 680)
+  expect not tab.overflows_horizontally(css("html"))
+  key = tab.bounding_box("Hold to bow")
+  expect key.y + key.height < 680.0
+
+  tab.finger_down("Hold to bow", 20.0, 20.0)
+  tab.finger_down(css(".stage"), 540.0, 0.0, finger: 2)
+  wait(1s)
+  expect is_bowing(tab) and (center_of(tab, ".knob") - Vector { x: 540.0 }).length() < 4.0
+  expect tab.bounding_box("Hold to bow").y == key.y
+  tab.cancel_touch()
+  expect not is_bowing(tab)
 }
 
 test "on a phone that's held sideways, two fingers can play with no scrolling" {

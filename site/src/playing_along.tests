@@ -31,25 +31,28 @@ test "the stage shows only the player's saw, and nothing that's played on it sto
   expect tab.is_visible("Play along Take 1") and saw_and_settings(tab) == "Needle | 34.0° | 0.0%"
 }
 
+type Stop = button | escape | hidden_tab | heard_tune | tried_tune | heard_take | deletion
+
 test "Stop, Escape, hiding the tab, deleting it, or starting anything else stops the take" {
   set_time_limit(120s)
   tab = open_at(10)
   record_the_glide(tab)
-  for way in 0..7 {
+  for way in Stop.all {
+    Log.line("trying {way.name}")
     tab.click("Play along Take 1")
     expect tab.is_visible("Playing along with Take 1.") and tab.count(css(".rehearsal")) == 0
     match way {
-      0 => tab.click("Stop Take 1")
-      1 => tab.press("escape")
-      2 => hide_and_show(tab)
-      3 => tab.click("Hear Swan Lake")
-      4 => tab.click("Try Swan Lake")
-      5 => tab.click("Hear Take 1")
-      else => tab.click("Delete Take 1")
+      :button => tab.click("Stop Take 1")
+      :escape => tab.press("escape")
+      :hidden_tab => hide_and_show(tab)
+      :heard_tune => tab.click("Hear Swan Lake")
+      :tried_tune => tab.click("Try Swan Lake")
+      :heard_take => tab.click("Hear Take 1")
+      :deletion => tab.click("Delete Take 1")
     }
 
     expect not tab.is_visible("Playing along with Take 1.")
-    expect tab.is_visible("Play along Take 1") == (way < 6)
+    expect tab.is_visible("Play along Take 1") == (way != :deletion)
   }
 }
 

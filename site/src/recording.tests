@@ -35,18 +35,20 @@ test "three seconds of silence aren't kept, but three of a note that's ringing a
   expect take_list(tab) == "Take 1 | 0:03"
 }
 
+type Stop = escape | hidden_tab | heard_tune
+
 test "Escape, hiding the tab and hearing a tune each end a recording and keep it" {
   tab = open_at(10)
   for key in ["r", "s"] { tab.press(key) }
   wait(2s)
-  match each(0..3) {
-    0 => tab.press("escape")
-    1 => {
+  match each(Stop.all) {
+    :escape => tab.press("escape")
+    :hidden_tab => {
       tab.hide()
       wait(20s)
       tab.show()
     }
-    else => tab.click("Hear Swan Lake")
+    :heard_tune => tab.click("Hear Swan Lake")
   }
 
   expect not is_recording(tab) and take_list(tab) == "Take 1 | 0:02"

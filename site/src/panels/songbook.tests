@@ -24,18 +24,21 @@ test "the ghost plays a tune in time, and then lifts the bow" {
   expect tab.is_visible("Hear Greensleeves")
 }
 
+type Stop = button | escape | slider | bow | strike | other_saw
+
 test "the ghost stops when it's told to, or when the player takes the saw" {
   tab = open_tab("/")
-  for way in 0..6 {
+  for way in Stop.all {
+    Log.line("trying {way.name}")
     tab.click("Hear Swan Lake")
     expect is_bowing(tab)
     match way {
-      0 => tab.click("Stop Swan Lake")
-      1 => tab.press("escape")
-      2 => tab.type("Dip", "100")
-      3 => hold(tab, "space", 100ms)
-      4 => tab.press("s")
-      else => choose_saw(tab, "Tenon")
+      :button => tab.click("Stop Swan Lake")
+      :escape => tab.press("escape")
+      :slider => tab.type("Dip", "100")
+      :bow => hold(tab, "space", 100ms)
+      :strike => tab.press("s")
+      :other_saw => choose_saw(tab, "Tenon")
     }
 
     expect not is_bowing(tab) and tab.count(css(".rehearsal, .wanted")) == 0

@@ -56,16 +56,18 @@ test "a note that was ringing has no knock, and one that's struck at the very st
   expect strength_at(ringing, 0.05, 742.2) > 0.3
 }
 
+type Ending = scrape | clank | lost_s
+
 test "a take that ends on a scrape, a clank or a glide that loses the S isn't cut short" {
   var session = Session()
-  match each(0..3) {
-    0 => session.hold(Hands { slide: :toward_heel, is_bowing: true }, 4)
-    1 => {
+  match each(Ending.all) {
+    :scrape => session.hold(Hands { slide: :toward_heel, is_bowing: true }, 4)
+    :clank => {
       session.make(:aim_at(arch))
       session.hold(Hands {}, 1)
       session.make(:strike)
     }
-    else => for move in [Move.strike, Move.aim_at(arch)] { session.make(move) }
+    :lost_s => for move in [Move.strike, Move.aim_at(arch)] { session.make(move) }
   }
 
   file = render(session.performance())
