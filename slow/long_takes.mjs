@@ -5,7 +5,7 @@
 //     stet build && SITE=site/tmp/site node slow/long_takes.mjs
 import assert from "node:assert";
 import { setTimeout as sleep } from "node:timers/promises";
-import { inChromium, url } from "../test/chromium.mjs";
+import { playPage, settings } from "../test/page.mjs";
 
 // This runs in the page. It sets the frame rate, and notes when the note is struck afresh.
 function instrumentPage() {
@@ -28,8 +28,7 @@ function instrumentPage() {
     if (seconds < alive) window.struckAt = performance.now();
     alive = seconds;
   }).observe(document, { subtree: true, characterData: true, childList: true });
-  window.click = (label) => (document.querySelector(`[aria-label="${label}"]`).click(), performance.now());
-  window.settings = () => [...document.querySelectorAll(".figure")].map((it) => it.innerText).join();
+  window.timedClick = (label) => (document.querySelector(`[aria-label="${label}"]`).click(), performance.now());
   window.drag = () => {
     const stage = document.querySelector(".stage");
     const { x, y } = document.querySelector(".knob").getBoundingClientRect();
@@ -41,33 +40,30 @@ function instrumentPage() {
   };
 }
 
-async function play({ send, run, key, expectSoon }) {
-  await send("Page.enable");
-  await send("Page.addScriptToEvaluateOnNewDocument", { source: `(${instrumentPage})()` });
-  await send("Page.navigate", { url });
-  await expectSoon("document.body.innerText.includes('742.2 Hz')");
+async function recordAndHear({ run, open, reload, addScript, key, expectSoon }) {
+  await addScript(instrumentPage);
+  await open();
   await run("[...document.querySelectorAll('button')].find((it) => it.innerText === 'Guide my bow').click()");
   await key("keyDown", " ", "Space");
   await key("keyDown", "w", "KeyW");
   await sleep(1000);
-  const began = await run("drag(); frameCount = 0; click('Record')");
+  const began = await run("drag(); frameCount = 0; timedClick('Record')");
   await sleep(170_000);
-  const strikeMs = (await run("click('Strike')")) - began;
+  const strikeMs = (await run("timedClick('Strike')")) - began;
   console.log(`Recorded at ${Math.round((await run("frameCount")) / 170)} frames a second.`);
   await expectSoon("document.querySelector('.take-length')?.innerText === '3:00'");
-  const ending = await run("settings()");
+  const ending = await run(settings);
 
-  await sleep(1000);
-  await send("Page.reload");
+  await reload();
   await expectSoon("document.querySelector('.take-length')?.innerText === '3:00'");
   await run("frameRate = 15");
-  const heard = await run("click('Hear Take 1')");
+  const heard = await run("timedClick('Hear Take 1')");
   await sleep(179_000);
   await expectSoon("document.querySelector('.playback') === null");
   const lateMs = (await run("struckAt")) - heard - strikeMs;
   console.log(`The strike came ${Math.round(lateMs)} ms late.`);
   assert(Math.abs(lateMs) < 100);
-  assert.equal(await run("settings()"), ending);
+  assert.equal(await run(settings), ending);
 }
 
-await inChromium(play, { timeout: 600_000 });
+await playPage([recordAndHear], { timeout: 600_000 });

@@ -54,7 +54,23 @@ function controlsOf(send) {
     const box = JSON.parse(await run(`JSON.stringify(document.querySelector('${selector}').getBoundingClientRect())`));
     return { x: box.x + box.width / 2, y: box.y + box.height / 2 };
   }
-  return { send, run, key, press, expectSoon, middleOf };
+  const resize = (width, height, { mobile = false } = {}) =>
+    send("Emulation.setDeviceMetricsOverride", { width, height, deviceScaleFactor: 1, mobile });
+
+  // Runs the function in each page that's opened from now on, before the page's own code.
+  async function addScript(script) {
+    await send("Page.enable");
+    await send("Page.addScriptToEvaluateOnNewDocument", { source: `(${script})()` });
+  }
+  async function hideAndShow() {
+    await run("window.changes = 0; document.onvisibilitychange = () => changes++");
+    const { targetId } = await send("Target.createTarget", { url: "about:blank" });
+    await expectSoon("changes === 1");
+    await send("Target.closeTarget", { targetId });
+    await send("Page.bringToFront");
+    await expectSoon("changes === 2");
+  }
+  return { send, run, key, press, expectSoon, middleOf, resize, addScript, hideAndShow };
 }
 
 const chromium = [process.env.CHROME_PATH, process.env.CHROME, "chromium", "google-chrome"]

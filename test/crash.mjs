@@ -1,13 +1,12 @@
 #!/usr/bin/env node
 // Kills Chromium soon after the pads were changed, and checks that they come back as they were left.
 import { setTimeout as sleep } from "node:timers/promises";
-import { inChromium, url } from "./chromium.mjs";
+import { playPage, textsOf } from "./page.mjs";
 
-const padsAre = (notes) =>
-  `[...document.querySelectorAll('.pad span')].slice(0, 3).map((pad) => pad.innerText).join() === '${notes}'`;
+const padsAre = (notes) => `${textsOf(".pad span")}.slice(0, 3).join() === '${notes}'`;
 
-async function changePads({ send, run, press, expectSoon }) {
-  await send("Page.navigate", { url });
+async function changePads({ open, click, press, expectSoon }) {
+  await open();
   await expectSoon(padsAre("Save,Save,Save"));
   await press("1", "Digit1");
   await press("2", "Digit2");
@@ -15,15 +14,15 @@ async function changePads({ send, run, press, expectSoon }) {
   // Chromium first writes its local storage after five seconds, and then not for a minute.
   await sleep(7000);
   await press("3", "Digit3");
-  await run(`document.querySelector('[aria-label="Clear pad 1"]').click()`);
+  await click("Clear pad 1");
   await expectSoon(padsAre("Save,F♯5,F♯5"));
   await sleep(5000);
 }
 
-async function findPads({ send, expectSoon }) {
-  await send("Page.navigate", { url });
+async function findPads({ open, expectSoon }) {
+  await open();
   await expectSoon(padsAre("Save,F♯5,F♯5"));
 }
 
-await inChromium(changePads, { crashes: true });
-await inChromium(findPads);
+await playPage([changePads], { crashes: true });
+await playPage([findPads]);

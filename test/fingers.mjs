@@ -2,14 +2,12 @@
 // Plays the built page with two fingers, as a phone. A page test can't hear the strike, count its
 // clicks, or stand in for a browser that does click for a second finger.
 import assert from "node:assert";
-import { inChromium, url } from "./chromium.mjs";
-import { addMeter } from "./meter.mjs";
+import { find, hearsFirstNote, labeled, playPage } from "./page.mjs";
 
-const strike = '[aria-label="Strike"]';
-const bow = '[aria-label="Hold to bow"]';
-const find = (selector) => `document.querySelector('${selector}')`;
+const strike = labeled("Strike");
+const bow = labeled("Hold to bow");
 
-async function play({ send, run, expectSoon, middleOf }) {
+async function playWithTwoFingers({ send, run, open, resize, expectSoon, middleOf }) {
   const touch = (type, ...touchPoints) => send("Input.dispatchTouchEvent", { type, touchPoints });
   const fingerOn = async (selector, id) => ({ id, ...(await middleOf(selector)) });
   async function tap(selector, ...held) {
@@ -18,13 +16,10 @@ async function play({ send, run, expectSoon, middleOf }) {
     await touch("touchEnd", finger);
   }
 
-  await send("Page.enable");
-  await send("Page.addScriptToEvaluateOnNewDocument", { source: `(${addMeter})()` });
   await send("Emulation.setTouchEmulationEnabled", { enabled: true, maxTouchPoints: 5 });
   for (const [width, height] of [[844, 390], [390, 844]]) {
-    await send("Emulation.setDeviceMetricsOverride", { width, height, deviceScaleFactor: 1, mobile: true });
-    await send("Page.navigate", { url });
-    await expectSoon("!window.audioTime && document.body.innerText.includes('742.2 Hz')");
+    await resize(width, height, { mobile: true });
+    await open();
     await tap(".advice");
     await expectSoon("window.audioTime?.() > 0");
     await run(`window.strikes = 0; ${find(strike)}.addEventListener('click', () => strikes++)`);
@@ -32,7 +27,7 @@ async function play({ send, run, expectSoon, middleOf }) {
     const thumb = await fingerOn(".knob", 1);
     await touch("touchStart", thumb);
     await tap(strike, thumb);
-    await expectSoon("hears(739, 746)");
+    await expectSoon(hearsFirstNote);
     await run(`${find(strike)}.dispatchEvent(new MouseEvent('click', { detail: 1, bubbles: true }))`);
     assert.equal(await run("strikes"), 1, "A browser's own click struck again");
 
@@ -55,4 +50,4 @@ async function play({ send, run, expectSoon, middleOf }) {
   }
 }
 
-await inChromium(play);
+await playPage([playWithTwoFingers]);

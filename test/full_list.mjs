@@ -1,10 +1,9 @@
 #!/usr/bin/env node
 // Gives the built page eight of the largest takes, downloads one while it plays, and fills its disk.
 import assert from "node:assert";
-import fs from "node:fs";
-import path from "node:path";
 import { setTimeout as sleep } from "node:timers/promises";
-import { inChromium, profile, url } from "./chromium.mjs";
+import { url } from "./chromium.mjs";
+import { downloaded, offers, playPage, shows, textsOf } from "./page.mjs";
 
 // This runs in the page. It copies the one take that's stored, and gives each copy three minutes of
 // a bowed, trembling note that's dragged at 144 frames a second (rules/moves.stet has the form).
@@ -35,51 +34,26 @@ function watchFrames() {
   })();
 }
 
-const shows = (text) => `document.body.innerText.includes(${JSON.stringify(text)})`;
-const lengthsAre = (lengths) =>
-  `[...document.querySelectorAll('.take-length')].map((it) => it.innerText).join(' ') === '${lengths}'`;
+const lengthsAre = (lengths) => `${textsOf(".take-length")}.join(' ') === '${lengths}'`;
 const fullLength = (count) => Array(count).fill("3:00").join(" ");
 
-async function reload({ send, run, expectSoon }) {
-  await sleep(1000);
-  await run("window.isOld = true");
-  await send("Page.reload");
-  await expectSoon("!window.isOld");
-}
-
-async function recordStrike({ press, expectSoon }) {
-  await press("r", "KeyR");
-  await expectSoon("document.querySelector('.recording') !== null");
-  await press("s", "KeyS");
-  await press("r", "KeyR");
-}
-
-async function useFullList(tab) {
-  const { send, run, press, expectSoon } = tab;
-  const click = (label) => run(`document.querySelector('[aria-label="${label}"]').click()`);
-  await send("Page.navigate", { url });
-  await expectSoon(shows("742.2 Hz"));
-  await recordStrike(tab);
+async function useFullList({ run, open, reload, click, press, strike, recordStrike, expectSoon }) {
+  await open();
+  await recordStrike();
   await sleep(2000);
   await run(`(${lengthen})()`);
-  await reload(tab);
+  await reload();
   await expectSoon(lengthsAre(fullLength(8)));
   console.log(`Eight takes were listed after ${await run("Math.round(performance.now())")} ms.`);
   await press("1", "Digit1");
 
   await run(`(${watchFrames})()`);
-  await send("Page.setDownloadBehavior", { behavior: "allow", downloadPath: profile });
   const began = Date.now();
   await click("Download Take 8");
-  await press("s", "KeyS");
+  await strike();
   await expectSoon(`${shows("Making the file")} && ${shows("Alive for")}`);
-  const file = path.join(profile, "Take 8.wav");
-  while (!fs.existsSync(file)) {
-    assert(Date.now() - began < 120_000, "The file never came");
-    await sleep(200);
-  }
-
-  const [seconds, stall] = [fs.statSync(file).size / 4 / 44_100, await run("Math.round(longestFrame)")];
+  const seconds = (await downloaded("Take 8.wav")) / 4 / 44_100;
+  const stall = await run("Math.round(longestFrame)");
   console.log(`A file of ${seconds.toFixed(1)} s took ${Date.now() - began} ms, and no frame over ${stall} ms.`);
   assert(190 < seconds && seconds < 200);
   await click("Delete Take 8");
@@ -88,18 +62,17 @@ async function useFullList(tab) {
 
 // With no room on the disk, a new take costs neither an old one nor a pad. This needs a fresh
 // browser, since Chromium remembers how much room it had.
-async function useFullDisk(tab) {
-  const { send, press, expectSoon } = tab;
+async function useFullDisk({ send, open, reload, press, recordStrike, expectSoon }) {
   await send("Storage.overrideQuotaForOrigin", { origin: new URL(url).origin, quotaSize: 1 });
-  await send("Page.navigate", { url });
+  await open();
   await expectSoon(lengthsAre(fullLength(7)));
-  await recordStrike(tab);
+  await recordStrike();
   await expectSoon(shows("Not stored"));
   await press("2", "Digit2");
-  await reload(tab);
+  await reload();
   await expectSoon(lengthsAre(fullLength(7)));
-  for (const pad of [1, 2]) await expectSoon(`document.querySelector('[aria-label="Pad ${pad}: F♯5"]') !== null`);
+  for (const pad of [1, 2]) await expectSoon(offers(`Pad ${pad}: F♯5`));
 }
 
-await inChromium(useFullList, { timeout: 300_000 });
-await inChromium(useFullDisk);
+await playPage([useFullList], { timeout: 300_000 });
+await playPage([useFullDisk]);

@@ -3,10 +3,9 @@
 // in their US places, so this is what checks a key whose place and letter differ.
 import assert from "node:assert";
 import { setTimeout as sleep } from "node:timers/promises";
-import { inChromium, url } from "./chromium.mjs";
+import { isHeld, playPage, shows } from "./page.mjs";
 
-const shows = (text) => `document.body.innerText.includes('${text}')`;
-const isHeld = (label) => `document.querySelector('[aria-label="${label}"]').ariaPressed === 'true'`;
+const shift = 8;
 
 // What each layout types in these places, without Shift and then with it. A dash is nothing at all.
 const places = ["KeyS", "KeyE", "KeyR", "KeyW", "KeyA", "KeyD"];
@@ -32,13 +31,8 @@ const state = `JSON.stringify([
   [...document.querySelectorAll('.keys :is([aria-pressed=true], .recording)')].map((it) => it.ariaLabel),
 ])`;
 
-async function play({ send, run, key, press, expectSoon }) {
-  const slide = (id, value) =>
-    run(`Object.assign(document.getElementById('${id}'), { value: ${value} })
-      .dispatchEvent(new Event('input', { bubbles: true }))`);
-
-  await send("Page.navigate", { url });
-  await expectSoon(shows("742.2 Hz"));
+async function lettersGoByWhatTheyTypeOrByPlace({ run, open, key, press, expectSoon }) {
+  await open();
   await press("ы", "KeyS");
   await expectSoon(shows("Alive for"));
 
@@ -53,29 +47,30 @@ async function play({ send, run, key, press, expectSoon }) {
   await sleep(500);
   assert.equal(await run(isHeld("To heel")), false, "Q slid the bow");
   await key("keyUp", "q", "KeyA");
+}
 
-  await slide("dip", 300);
-  await slide("curl", 800);
+async function digitsPressTheirPads({ send, slide, press, expectSoon }) {
+  await slide({ dip: 300, curl: 800 });
   await press("1", "Numpad1");
   await expectSoon(shows("G♯5 −14"));
 
   // The second is "1" as a French keyboard types it, and the third is Shift and 1 on a US one.
-  const shift = 8;
   for (const [typed, modifiers] of [["&", 0], ["1", shift], ["!", shift]]) {
-    await slide("dip", 200);
-    await slide("curl", 700);
+    await slide({ dip: 200, curl: 700 });
     await expectSoon(`${shows("20.0°")} && ${shows("70.0%")}`);
     await send("Input.dispatchKeyEvent", { type: "keyDown", key: typed, code: "Digit1", modifiers });
     await expectSoon(`${shows("30.0°")} && ${shows("80.0%")}`);
   }
+}
 
-  // Returns what the key does, and then undoes it. A change of saw ends the note.
+async function shiftChangesNoLetter({ send, run, slide, pressEscape }) {
   const drawn = () => run("new Promise((resolve) => requestAnimationFrame(() => setTimeout(resolve)))");
+
+  // Undoes what the last key did, and returns what this one does. A change of saw ends the note.
   async function effectOf(typed, code, modifiers) {
-    await send("Input.dispatchKeyEvent", { type: "rawKeyDown", key: "Escape", code: "Escape" });
+    await pressEscape();
     await run("for (const saw of [0, 1]) document.querySelectorAll('.saws button')[saw].click()");
-    await slide("dip", 215);
-    await slide("curl", 700);
+    await slide({ dip: 215, curl: 700 });
     const name = typed === "-" ? "Unidentified" : typed;
     await send("Input.dispatchKeyEvent", { type: "rawKeyDown", key: name, code, modifiers });
     await drawn();
@@ -96,4 +91,4 @@ async function play({ send, run, key, press, expectSoon }) {
   assert.equal(effects.size, places.length + 1, "Each key has an effect of its own, and some have none");
 }
 
-await inChromium(play);
+await playPage([lettersGoByWhatTheyTypeOrByPlace, digitsPressTheirPads, shiftChangesNoLetter]);

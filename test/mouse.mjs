@@ -3,33 +3,17 @@
 // mouse always reports that it has come up.
 import assert from "node:assert";
 import { setTimeout as sleep } from "node:timers/promises";
-import { inChromium, url } from "./chromium.mjs";
-
-const settings = "[...document.querySelectorAll('.figure')].map((it) => it.innerText).join(' ')";
-const shows = (text) => `document.body.innerText.includes('${text}')`;
+import { has, playPage, settings, shows } from "./page.mjs";
 
 // These are the browser's bits for the buttons that are down.
 const [none, left, right] = [0, 1, 2];
 
-async function play({ send, run, press, expectSoon, middleOf }) {
+async function letGoUnheard({ send, run, open, strike, resize, addScript, hideAndShow, expectSoon, middleOf }) {
   const mouse = (type, at, buttons, button = buttons & left ? "left" : "none") =>
     send("Input.dispatchMouseEvent", { type, ...at, button, buttons, clickCount: type === "mouseMoved" ? 0 : 1 });
   async function sweep(from, buttons) {
     for (let x = 20; x <= 180; x += 20) await mouse("mouseMoved", { x: from.x + x, y: from.y }, buttons);
     await sleep(300);
-  }
-  async function open() {
-    await send("Page.navigate", { url });
-    await expectSoon(`${shows("742.2 Hz")} && ${settings} === '20.0° 70.0%'`);
-    return middleOf(".knob");
-  }
-  async function hideAndShow() {
-    await run("window.changes = 0; document.onvisibilitychange = () => changes++");
-    const { targetId } = await send("Target.createTarget", { url: "about:blank" });
-    await expectSoon("changes === 1");
-    await send("Target.closeTarget", { targetId });
-    await send("Page.bringToFront");
-    await expectSoon("changes === 2");
   }
 
   const waysToLetGo = {
@@ -52,18 +36,19 @@ async function play({ send, run, press, expectSoon, middleOf }) {
     },
   };
 
-  await send("Emulation.setDeviceMetricsOverride", { width: 1280, height: 1000, deviceScaleFactor: 1, mobile: false });
-  await send("Page.enable");
+  await resize(1280, 1000);
 
   // The browser's menu would take the mouse.
-  await send("Page.addScriptToEvaluateOnNewDocument", { source: "oncontextmenu = () => false" });
+  await addScript(() => (window.oncontextmenu = () => false));
   for (const [how, letGo] of Object.entries(waysToLetGo)) {
     for (const [then, moveOn] of Object.entries(waysToMoveOn)) {
-      const knob = await open();
+      await open();
+      await expectSoon(`${settings} === '20.0° 70.0%'`);
+      const knob = await middleOf(".knob");
       await mouse("mousePressed", knob, left);
-      await expectSoon("document.querySelector('.stage.held') !== null");
+      await expectSoon(has(".stage.held"));
       await letGo(knob);
-      await press("s", "KeyS");
+      await strike();
       await moveOn(knob);
       assert.equal(await run(settings), "20.0° 70.0%", `A mouse that let go ${how} and moved ${then} bent the saw`);
       assert(await run(shows("Alive for")), "The note was lost");
@@ -76,4 +61,4 @@ async function play({ send, run, press, expectSoon, middleOf }) {
   }
 }
 
-await inChromium(play);
+await playPage([letGoUnheard]);
