@@ -19,6 +19,4 @@ export function addMeter() {
     const { decibels, hertz } = loudest();
     return decibels > -50 && low < hertz && hertz < high;
   };
-  window.slide = (id, value) =>
-    Object.assign(document.getElementById(id), { value }).dispatchEvent(new Event("input", { bubbles: true }));
 }

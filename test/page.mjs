@@ -17,7 +17,8 @@ export const offers = (label) => has(labeled(label));
 export const isHeld = (label) => `${find(labeled(label))}.ariaPressed === 'true'`;
 export const isRecording = offers("Stop recording");
 export const settings = `${textsOf(".figure")}.join(' ')`;
-export const hearsFirstNote = "window.audioTime && hears(739, 746)";
+export const hasSound = "window.audioTime !== undefined";
+export const hearsFirstNote = `${hasSound} && hears(739, 746)`;
 export const isSilent = "loudest().decibels < -100";
 
 // This runs in the page.
