@@ -7,11 +7,11 @@ import ./saved
 import ./studio
 import ./takes
 
-pub type Action = strike | tune_up | record | stop | pad(Pad)
+pub type Action = strike | ease | record | stop | pad(Pad)
 
 pub const playing: List<Command<Action>> = [
   Command { id: :strike, label: "Strike the blade", keys: "s" },
-  Command { id: :tune_up, label: "Ease onto the nearest note", keys: "e" },
+  Command { id: :ease, label: "Ease onto the nearest note", keys: "e" },
   Command { id: :record, label: "Start or stop recording", keys: "r" },
   Command { id: :stop, label: "Stop the tune, the take or the recording", keys: "escape" },
 ]
@@ -49,7 +49,7 @@ pub fn press(typed: KeyEvent) {
   } else if not event.repeat and @listener.press(event, commands) is some(action) {
     match action {
       :strike => studio.strike()
-      :tune_up => studio.tune_up()
+      :ease => studio.ease()
       :record => takes.toggle_recording()
       :stop => studio.stop_all()
       :pad(pad) => saved.press(pad)

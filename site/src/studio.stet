@@ -139,7 +139,7 @@ pub fn let_go(id: Int) {
   if @grip?.pointer.id == id { @grip = none }
 }
 
-pub fn tune_up() { settle_on(tuning.tuned(@saw, @aim)) }
+pub fn ease() { settle_on(tuning.tuned(@saw, @aim)) }
 
 pub fn toggle_tuner() { @tuner.toggle(Clock.monotonic()) }
 

@@ -50,7 +50,7 @@ pub view Settings() {
         class="small"
         aria-label="Ease into tune"
         disabled={studio.blade.spot is none}
-        on.click={studio.tune_up()}
+        on.click={studio.ease()}
       >
         "Ease into tune" <kbd>"E"</kbd>
       </button>

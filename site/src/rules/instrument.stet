@@ -1,4 +1,5 @@
 // The saw as it's played, from one moment to the next.
+import json { Json }
 import math { tau }
 import ./bend { Bend, approaches }
 import ./blade { Blade, SweetSpot }
@@ -33,10 +34,11 @@ pub data Sound {
   hushes: u32 = 0,
 }
 
-// The hand glides to the bend that's aimed at, and the blade follows it, with any tremble added.
+// The bend glides toward the `aim`. The blade is where that has `glided_to`, with any tremble
+// added.
 pub type Instrument {
   pub readonly aim: Bend,
-  pub readonly hand: Bend,
+  pub readonly glided_to: Bend,
   pub readonly blade: Blade,
   pub readonly bow: Bow,
   pub readonly level: F64 = 0.0,
@@ -54,7 +56,7 @@ pub type Instrument {
 
 pub fn Instrument.new(saw: Saw, bend: Bend) -> Instrument {
   blade = Blade(saw, bend)
-  Instrument { aim: bend, hand: bend, bow: Bow { place: blade.spot?.place else 0.0 }, blade }
+  Instrument { aim: bend, glided_to: bend, bow: Bow { place: blade.spot?.place else 0.0 }, blade }
 }
 
 // All of an instrument that decides how it plays on. The limits keep out a damaged one that was
@@ -62,7 +64,7 @@ pub fn Instrument.new(saw: Saw, bend: Bend) -> Instrument {
 pub data Pose {
   saw: Saw,
   aim: Bend,
-  hand: Bend,
+  glided_to: Bend,
   bend: Bend,
   bow: Bow where 0.0 <= it.place <= blade_length and it.speed >= 0.0,
   level: F64 where 0.0 <= it <= 1.0,
@@ -70,11 +72,14 @@ pub data Pose {
   seconds_trembling: F64 where 0.0 <= it <= 1e9,
 }
 
+// Stored takes have this name for it.
+pub Pose is Json { glided_to as "hand" }
+
 pub fn Instrument.pose(self) -> Pose {
   Pose {
     saw: @blade.saw,
     aim: @aim,
-    hand: @hand,
+    glided_to: @glided_to,
     bend: @blade.bend,
     bow: @bow,
     level: @level,
@@ -87,7 +92,7 @@ pub fn Instrument.pose(self) -> Pose {
 pub fn Instrument.resume(edit self, pose: Pose) {
   claim @strikes == old @strikes and @clanks == old @clanks and @hushes != old @hushes
   claim identical(@blade, Blade(pose.saw, pose.bend))
-  claim @aim == pose.aim and @hand == pose.hand and identical(@bow, pose.bow)
+  claim @aim == pose.aim and @glided_to == pose.glided_to and identical(@bow, pose.bow)
   claim (@blade.spot is none and pose.level != 0.0) or identical(@level, pose.level)
   claim identical(@seconds_alive, pose.seconds_alive)
     and identical(@seconds_trembling, pose.seconds_trembling)
@@ -95,7 +100,7 @@ pub fn Instrument.resume(edit self, pose: Pose) {
   blade = Blade(pose.saw, pose.bend)
   self = Instrument {
     aim: pose.aim,
-    hand: pose.hand,
+    glided_to: pose.glided_to,
     level: if blade.spot is none and pose.level != 0.0 { 0.0 } else { pose.level },
     blade,
     bow: pose.bow,
@@ -181,7 +186,7 @@ pub fn Instrument.take_up(edit self, saw: Saw) {
 
 // The mallet always finds the sweet spot, if there is one.
 pub fn Instrument.strike(edit self) {
-  claim @aim == old @aim and @hand == old @hand and identical(@blade, old @blade)
+  claim @aim == old @aim and @glided_to == old @glided_to and identical(@blade, old @blade)
   claim if curves_both_ways(@blade.points) {
     @level == 1.0 and @strikes != old @strikes and @clanks == old @clanks
   } else {
@@ -197,7 +202,7 @@ pub fn Instrument.strike(edit self) {
 // Ends the note at once, echo and all, and lifts the bow.
 pub fn Instrument.hush(edit self) {
   claim @level == 0.0 and not @bow.is_drawn and @hushes != old @hushes
-  claim @aim == old @aim and @hand == old @hand and identical(@blade, old @blade)
+  claim @aim == old @aim and @glided_to == old @glided_to and identical(@blade, old @blade)
   claim @strikes == old @strikes and @clanks == old @clanks
 
   @level = 0.0
@@ -211,9 +216,9 @@ fn Instrument.clank(edit self) { @clanks = @clanks +% 1 }
 pub fn Instrument.advance(edit self, hands: Hands, seconds: F64) {
   // The blade closes in on exactly the bend that's aimed at, and a tremble leaves no trace.
   claim @aim == old @aim and @blade.saw == old @blade.saw
-  claim approaches(old @hand.dip, @hand.dip, @aim.dip)
-  claim approaches(old @hand.curl, @hand.curl, @aim.curl)
-  claim hands.is_trembling or @blade.bend == @hand
+  claim approaches(old @glided_to.dip, @glided_to.dip, @aim.dip)
+  claim approaches(old @glided_to.curl, @glided_to.curl, @aim.curl)
+  claim hands.is_trembling or @blade.bend == @glided_to
 
   // It clanks exactly when a blade with no S has the bow put to it, or has just lost its note.
   spec is_bow_landing = hands.is_bowing and not old @bow.is_drawn
@@ -235,10 +240,11 @@ pub fn Instrument.advance(edit self, hands: Hands, seconds: F64) {
     dies_away(old @level, @level, seconds / spot.tone.ring_seconds)
   }
 
-  @hand = @hand.toward(@aim, (100.0 * easing(seconds, glide_seconds)).to_int_clamped(1, 100))
+  percent = (100.0 * share_closed(seconds, glide_seconds)).to_int_clamped(1, 100)
+  @glided_to = @glided_to.toward(@aim, percent)
   @seconds_trembling = if hands.is_trembling { @seconds_trembling + seconds } else { 0.0 }
-  shake = tremble_depth(@hand) * (tau * tremble_hertz * @seconds_trembling).sin()
-  @flex(if hands.is_trembling { @hand.moved(dip: shake) } else { @hand })
+  shake = tremble_depth(@glided_to) * (tau * tremble_hertz * @seconds_trembling).sin()
+  @flex(if hands.is_trembling { @glided_to.moved(dip: shake) } else { @glided_to })
 
   if hands.is_bowing and not @bow.is_drawn and @blade.spot is none { @clank() }
   @bow.is_drawn = hands.is_bowing
@@ -259,7 +265,7 @@ spec fn dies_away(from: F64, to: F64, rings: F64) -> Bool {
 }
 
 // How far a trembling knee shakes the dip. Low notes lie closer together, so they get less.
-pub fn tremble_depth(hand: Bend) -> F64 { 4.0 + F64(hand.dip) / 60.0 }
+pub fn tremble_depth(bend: Bend) -> F64 { 4.0 + F64(bend.dip) / 60.0 }
 
 // A note that's ringing carries over to the new shape, or ends in a clank if the S is lost.
 fn Instrument.flex(edit self, bend: Bend) {
@@ -274,7 +280,7 @@ fn Instrument.flex(edit self, bend: Bend) {
 }
 
 // The bow feeds the note at the sweet spot, and chokes it anywhere else. The clamps here and in
-// `easing` never act in play, but a proof can't see the range of a power without them.
+// `share_closed` never act in play, but a proof can't see the range of a power without them.
 fn level_after(level: F64, spot: SweetSpot, bow: Bow, seconds: F64) -> F64 {
   proved require 0.0 <= level <= 1.0
   claim 0.0 <= result <= 1.0
@@ -289,7 +295,7 @@ fn level_after(level: F64, spot: SweetSpot, bow: Bow, seconds: F64) -> F64 {
     lag = if goal > level { swell_seconds } else { choke_seconds }
 
     // What the bow can't hold up still fades at least as fast as it would by itself.
-    min(level + (goal - level) * easing(seconds, lag), max(faded, goal))
+    min(level + (goal - level) * share_closed(seconds, lag), max(faded, goal))
   } else {
     faded
   }
@@ -298,4 +304,4 @@ fn level_after(level: F64, spot: SweetSpot, bow: Bow, seconds: F64) -> F64 {
 }
 
 // The share of a gap that's closed in `seconds`, by something that takes `lag` to close most of it.
-fn easing(seconds: F64, lag: F64) -> F64 { (1.0 - (-seconds / lag).exp()).clamp(0.0, 1.0) }
+fn share_closed(seconds: F64, lag: F64) -> F64 { (1.0 - (-seconds / lag).exp()).clamp(0.0, 1.0) }

@@ -16,38 +16,39 @@ pub fn knob_of(points: [Vector]) -> Vector {
 
 pub fn knob_at(saw: Saw, bend: Bend) -> Vector { knob_of(shape.solve(saw, bend)) }
 
-type Pose { bend: Bend, knob: Vector }
+// A bend that's been tried, and where it puts the knob.
+type Trial { bend: Bend, knob: Vector }
 
-fn Pose.new(saw: Saw, bend: Bend) -> Pose { Pose { bend, knob: knob_at(saw, bend) } }
+fn Trial.new(saw: Saw, bend: Bend) -> Trial { Trial { bend, knob: knob_at(saw, bend) } }
 
 // Returns the bend that puts the knob at `goal`, or as near to it as the blade allows.
 pub fn reach(saw: Saw, from: Bend, goal: Vector) -> Bend {
-  var pose = Pose(saw, from)
+  var best = Trial(saw, from)
   for _ in 0..most_rounds {
-    start = pose.bend
-    for bend in guesses(saw, pose, goal) {
-      guess = Pose(saw, bend)
-      if (guess.knob - goal).length() < (pose.knob - goal).length() { pose = guess }
+    start = best.bend
+    for bend in guesses(saw, best, goal) {
+      guess = Trial(saw, bend)
+      if (guess.knob - goal).length() < (best.knob - goal).length() { best = guess }
     }
 
-    if pose.bend == start { break }
+    if best.bend == start { break }
   }
 
-  pose.bend
+  best.bend
 }
 
 // The first guess is Newton's. The others go halfway on one setting alone, which slides the knob
 // along the edge of its reach when the goal is outside that.
-fn guesses(saw: Saw, pose: Pose, goal: Vector) -> List<Bend> {
-  dip_step = if pose.bend.dip < most_dip { 1.0 } else { -1.0 }
-  curl_step = if pose.bend.curl < most_curl { 1.0 } else { -1.0 }
-  by_dip = (knob_at(saw, pose.bend.moved(dip: dip_step)) - pose.knob) / dip_step
-  by_curl = (knob_at(saw, pose.bend.moved(curl: curl_step)) - pose.knob) / curl_step
-  gap = goal - pose.knob
+fn guesses(saw: Saw, best: Trial, goal: Vector) -> List<Bend> {
+  dip_step = if best.bend.dip < most_dip { 1.0 } else { -1.0 }
+  curl_step = if best.bend.curl < most_curl { 1.0 } else { -1.0 }
+  by_dip = (knob_at(saw, best.bend.moved(dip: dip_step)) - best.knob) / dip_step
+  by_curl = (knob_at(saw, best.bend.moved(curl: curl_step)) - best.knob) / curl_step
+  gap = goal - best.knob
   determinant = by_dip.cross(by_curl)
   [
-    pose.bend.moved(dip: gap.cross(by_curl) / determinant, curl: by_dip.cross(gap) / determinant),
-    pose.bend.moved(dip: 0.5 * gap.along(by_dip) / by_dip.along(by_dip)),
-    pose.bend.moved(curl: 0.5 * gap.along(by_curl) / by_curl.along(by_curl)),
+    best.bend.moved(dip: gap.cross(by_curl) / determinant, curl: by_dip.cross(gap) / determinant),
+    best.bend.moved(dip: 0.5 * gap.along(by_dip) / by_dip.along(by_dip)),
+    best.bend.moved(curl: 0.5 * gap.along(by_curl) / by_curl.along(by_curl)),
   ]
 }

@@ -54,7 +54,7 @@ pub fn Tuner.advance(
   claim if old self is :waiting(since)
       and now - since >= 500ms
       and has_s(instrument.blade.saw, instrument.aim)
-      and instrument.hand == instrument.aim
+      and instrument.glided_to == instrument.aim
       and not is_trembling {
     result is not none
   }
@@ -71,11 +71,12 @@ pub fn Tuner.advance(
 
   :easing(goal) = self else return none
 
-  // The way is judged from the aim, so the hand has to have got there.
-  if instrument.hand != aim { return none }
+  // The way is judged from the aim, so the glide has to have got there.
+  if instrument.glided_to != aim { return none }
 
   // A tremble that's losing the S already has nothing to gain by a wait.
-  next = try next_aim(saw, aim, goal, is_trembling and not is_shaken_out_of_s(instrument))
+  must_outlast_shakes = is_trembling and not is_shaken_out_of_s(instrument)
+  next = try next_aim(saw, aim, goal, must_outlast_shakes)
   if next == goal { self = :settled }
   next
 }
@@ -92,23 +93,23 @@ spec fn outlasts_any_shake(saw: Saw, bend: Bend) -> Bool {
 // How far a tremble gets depends on where its frames fall, so this goes by the blade itself. At a
 // few dips the very peak of a shake rounds to one step more, which is too rare a frame to go by.
 fn is_shaken_out_of_s(instrument: Instrument) -> Bool {
-  shake = (instrument.blade.bend.dip - instrument.hand.dip).abs()
-  instrument.blade.spot is none and F64(shake) < tremble_depth(instrument.hand) + 0.5
+  shake = (instrument.blade.bend.dip - instrument.glided_to.dip).abs()
+  instrument.blade.spot is none and F64(shake) < tremble_depth(instrument.glided_to) + 0.5
 }
 
 // A glide stays in the box that has its two ends at opposite corners, and a box has an S all over
 // if its corners do (test/sweep.stet). If one corner hasn't, the way round by the other is safe.
 // Returns none for as long as a tremble would lose the S at the goal.
-fn next_aim(saw: Saw, from: Bend, goal: Bend, is_shaken: Bool) -> Bend? {
-  if not keeps_s(saw, goal, is_shaken) { return none }
+fn next_aim(saw: Saw, from: Bend, goal: Bend, must_outlast_shakes: Bool) -> Bend? {
+  if not keeps_s(saw, goal, must_outlast_shakes) { return none }
   (dip_first, curl_first) = (Bend { ..from, dip: goal.dip }, Bend { ..from, curl: goal.curl })
-  if not keeps_s(saw, dip_first, is_shaken) { return curl_first }
-  if not keeps_s(saw, curl_first, is_shaken) { return dip_first }
+  if not keeps_s(saw, dip_first, must_outlast_shakes) { return curl_first }
+  if not keeps_s(saw, curl_first, must_outlast_shakes) { return dip_first }
   goal
 }
 
-fn keeps_s(saw: Saw, bend: Bend, is_trembling: Bool) -> Bool {
-  if not is_trembling { return has_s(saw, bend) }
+fn keeps_s(saw: Saw, bend: Bend, must_outlast_shakes: Bool) -> Bool {
+  if not must_outlast_shakes { return has_s(saw, bend) }
   depth = tremble_depth(bend)
   has_s(saw, bend.moved(dip: -depth)) and has_s(saw, bend.moved(dip: depth))
 }
