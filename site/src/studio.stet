@@ -65,11 +65,9 @@ pub live performer = if @step is none { none } else { @rehearsal?.performer }
 fn make(move: Move) {
   claim @instrument.aim == (if move is :aim_at(bend) { bend } else { old @instrument.aim })
   claim if move is :aim_at(bend) { identical(@instrument, (old @instrument).aimed_at(bend)) }
-  claim if move is :strike | :frame(_, _) { @tuner == old @tuner }
+  claim @tuner == old @tuner
 
-  before = (@saw, @aim)
   move.make_on(edit @instrument)
-  if (@saw, @aim) != before { @tuner.restart(Clock.monotonic()) }
   if edit @recording is some(recording) {
     recording.add(ms_since(@recording_began), move, @instrument.sound())
   }
@@ -85,15 +83,24 @@ pub fn collect_cues() -> (List<Cue>, List<Cue>) {
   (own, replace(edit @partner_cues, []) + [Cue { sound: @partner.sound() }])
 }
 
+// The player takes the saw, and a new bend starts the tuner's wait afresh.
+fn aim_at(bend: Bend) {
+  take_over()
+  if bend != @aim { @tuner.restart(Clock.monotonic()) }
+  make(:aim_at(bend))
+}
+
 // Sets the bend by any means but the knob.
 pub fn bend_to(bend: Bend) {
-  claim @instrument.aim == bend and @instrument.blade.saw == old @instrument.blade.saw
   claim not is_ghost_playing(@rehearsal) and is_freshly_pinned(@grip)
   claim @playing_role != :ghost
   claim identical(@instrument, (old @instrument).aimed_at(bend))
 
-  take_over()
-  make(:aim_at(bend))
+  aim_at(bend)
+  pin_knob()
+}
+
+fn pin_knob() {
   if edit @grip is some(grip) { grip.pin_down() }
 }
 
@@ -128,8 +135,7 @@ pub fn drag(pointer: Pointer) {
   if not pointer.is_down { return let_go(pointer.id) }
   if edit @grip is some(grip) and grip.pointer.id == pointer.id {
     bend = grip.follow(pointer, @saw, @aim) else return
-    take_over()
-    make(:aim_at(bend))
+    aim_at(bend)
   }
 }
 
@@ -162,11 +168,16 @@ fn keep_in_tune() {
   // Easing would take the saw from the ghost, so the half second begins when it's given back.
   if @performer == :ghost or @playing_role == :ghost { return @tuner.restart(now) }
   bend = @tuner.advance(@instrument, held.hands.is_trembling, now) else return
+  make(:aim_at(bend))
+  pin_knob()
+}
 
-  // The tuner's own move doesn't restart it.
-  advanced = @tuner
-  bend_to(bend)
-  @tuner = advanced
+// Nothing eases in a hidden tab, so the player finds the bend as it was left.
+task wait_afresh_when_shown {
+  loop {
+    await Window.wait_for(["visibilitychange"])
+    if Window.is_visible() { @tuner.postpone(Clock.monotonic()) }
+  }
 }
 
 pub fn strike() {
@@ -181,6 +192,7 @@ pub fn take_up(chosen: Saw) {
   if chosen != @saw {
     take_over()
     stop_tune()
+    @tuner.restart(Clock.monotonic())
   }
 
   make(:take_up(chosen))
@@ -257,9 +269,6 @@ task hush_when_hidden {
     if not Window.is_visible() {
       end_recording()
       hush()
-    } else if @tuner != :settled {
-      // The player finds the bend as it was left.
-      @tuner.restart(Clock.monotonic())
     }
   }
 }

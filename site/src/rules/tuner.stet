@@ -20,6 +20,13 @@ pub fn Tuner.restart(edit self, now: MonotonicTime) {
   if self != :off { self = :waiting(now) }
 }
 
+// Begins again any wait or easing that's under way.
+pub fn Tuner.postpone(edit self, now: MonotonicTime) {
+  claim self == (if (old self).is_idle() { old self } else { Tuner.waiting(now) })
+
+  if self is :waiting(_) | :easing(_) { self = :waiting(now) }
+}
+
 pub fn Tuner.settle(edit self) {
   if self != :off { self = :settled }
 }
