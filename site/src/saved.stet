@@ -5,6 +5,7 @@ import ./rules/grip { is_freshly_pinned }
 import ./rules/rehearsal { is_ghost_playing }
 import ./rules/shelf { Pad, Shelf, from_text }
 import ./studio
+import ./studio/own_saw
 
 // Only `:unsent` outlasts a crash. Earlier versions of the page kept the shelf in `:local`, and
 // that one stands in until the first change.
@@ -25,16 +26,16 @@ pub live is_damaged =
 
 // An empty pad saves the present bend, and a full one returns to its own.
 pub fn press(pad: Pad) {
-  claim if (old @shelf).get(old studio.saw, pad) is some(bend) {
-    studio.aim == bend
-      and studio.saw == old studio.saw
+  claim if (old @shelf).get(old own_saw.saw, pad) is some(bend) {
+    own_saw.aim == bend
+      and own_saw.saw == old own_saw.saw
       and not is_ghost_playing(studio.rehearsal)
       and studio.playing_role != :ghost
       and is_freshly_pinned(studio.grip)
       and studio.tuner.is_idle()
   }
 
-  (saw, aim) = (studio.saw, studio.aim)
+  (saw, aim) = (own_saw.saw, own_saw.aim)
   if @shelf.get(saw, pad) is some(bend) {
     studio.settle_on(bend)
   } else {
@@ -45,7 +46,7 @@ pub fn press(pad: Pad) {
 pub action clear(pad: Pad) {
   overlap if running
 
-  saw = studio.saw
+  saw = own_saw.saw
   bend = @slot.change(it => it.clear(saw, pad)) else return
   if not await toasts.show_with_button("Cleared the {saw.title}'s pad {pad}.", "Undo") { return }
   if not @slot.change(it => it.save(saw, pad, bend)) {

@@ -2,6 +2,8 @@
 import browser
 import sound
 import ./studio
+import ./studio/own_saw
+import ./studio/partner
 import ./synth/duet { Duet }
 
 // This is a port so that the page tests, which can't hear, can play with no sound.
@@ -54,7 +56,7 @@ action speak() {
   audio = AudioContext()
   @context = audio
   sample_rate = F64(audio.sample_rate)
-  (own_so_far, partner_so_far) = studio.sounds()
+  (own_so_far, partner_so_far) = (own_saw.sound, partner.sound)
   kept = await sound.keep(
     audio,
     () => Duet.after(own_so_far, partner_so_far, sample_rate),
@@ -65,14 +67,14 @@ action speak() {
   node.connect(audio.destination)
   @trouble = none
   loop {
-    (latest, gain) = (studio.sound, (F64(@volume) / 100.0).powi(2))
-    (own, partner) = studio.collect_cues()
-    await duet.run((edit it) => it.tell(own, partner, gain))
+    (latest, gain) = (own_saw.sound, (F64(@volume) / 100.0).powi(2))
+    (own_cues, partner_cues) = studio.collect_cues()
+    await duet.run((edit it) => it.tell(own_cues, partner_cues, gain))
 
     // A tab that has just been hidden gets no frame in which to tell of its hush.
     await race(
       () => { _ = await Window.next_frame() },
-      () => { await until studio.sound.hushes != latest.hushes },
+      () => { await until own_saw.sound.hushes != latest.hushes },
     )
   }
 }

@@ -11,24 +11,15 @@ import ./rules/saw { Saw }
 import ./rules/tuner { Tuner }
 import ./rules/tuning
 import ./rules/tunes { Tune }
-import ./takes
+import ./studio/own_saw
+import ./studio/partner
+import ./studio/recorder
 
-const first_bend = Bend { dip: 200, curl: 700 }
-
-var instrument = Instrument(:carpenter, first_bend)
 pub var grip: Grip? = none
 pub var tuner = Tuner.off
 
 // A tune that has ended stays here, so that the page can say how it went.
 pub var rehearsal: Rehearsal? = none
-
-// A take goes by the clock, and not by frames, so that it keeps its time through a slow one.
-var recording: Recording? = none
-var recording_began = Clock.monotonic()
-pub var seconds_recorded = 0
-
-// The second saw, which is heard but not drawn.
-var partner = Instrument(:carpenter, first_bend)
 
 // The ghost plays a take on the player's own saw, or else it's on the partner, to play along with.
 pub type Role = ghost | partner
@@ -41,16 +32,7 @@ spec fn is_ghost_replaying(running: Playback?) -> Bool { running is some(it) and
 var own_cues = List<Cue>()
 var partner_cues = List<Cue>()
 
-pub live aim = @instrument.aim
-pub live blade = @instrument.blade
-pub live saw = @blade.saw
-pub live bow = @instrument.bow
-pub live level = @instrument.level
-pub live seconds_alive = @instrument.seconds_alive
-pub live sound = @instrument.sound()
-pub live is_scraping = @sound.scrape > 0.5
 pub live is_knob_held = @grip is not none
-pub live is_recording = @recording is not none
 
 // These are none unless a take is running.
 pub live playing_id = @playback?.id
@@ -61,40 +43,26 @@ pub live playing_ms = @playback?.replay.ms
 pub live step = @rehearsal?.step()
 pub live performer = if @step is none { none } else { @rehearsal?.performer }
 
-// All that the player does to the saw comes through here, so that a recording misses none of it.
-fn make(move: Move) {
-  claim @instrument.aim == (if move is :aim_at(bend) { bend } else { old @instrument.aim })
-  claim if move is :aim_at(bend) { identical(@instrument, (old @instrument).aimed_at(bend)) }
-  claim @tuner == old @tuner
-
-  move.make_on(edit @instrument)
-  if edit @recording is some(recording) {
-    recording.add(ms_since(@recording_began), move, @instrument.sound())
-  }
-}
-
 fn ms_since(start: MonotonicTime) -> Int { (Clock.monotonic() - start).ms() }
-
-pub fn sounds() -> (Sound, Sound) { (@sound, @partner.sound()) }
 
 // Returns each saw's sounds that are still to be heard, ending with its present one.
 pub fn collect_cues() -> (List<Cue>, List<Cue>) {
-  own = replace(edit @own_cues, []) + [Cue { sound: @sound }]
-  (own, replace(edit @partner_cues, []) + [Cue { sound: @partner.sound() }])
+  own = replace(edit @own_cues, []) + [Cue { sound: own_saw.sound }]
+  (own, replace(edit @partner_cues, []) + [Cue { sound: partner.sound }])
 }
 
 // The player takes the saw, and a new bend starts the tuner's wait afresh.
 fn aim_at(bend: Bend) {
   take_over()
-  if bend != @aim { @tuner.restart(Clock.monotonic()) }
-  make(:aim_at(bend))
+  if bend != own_saw.aim { @tuner.restart(Clock.monotonic()) }
+  own_saw.make(:aim_at(bend))
 }
 
 // Sets the bend by any means but the knob.
 pub fn bend_to(bend: Bend) {
   claim not is_ghost_playing(@rehearsal) and is_freshly_pinned(@grip)
   claim @playing_role != :ghost
-  claim identical(@instrument, (old @instrument).aimed_at(bend))
+  claim identical(own_saw.instrument, (old own_saw.instrument).aimed_at(bend))
 
   aim_at(bend)
   pin_knob()
@@ -106,7 +74,8 @@ fn pin_knob() {
 
 // Sets a bend that's to stay exactly as it is, even with "Keep me in tune" on.
 pub fn settle_on(bend: Bend) {
-  claim @instrument.aim == bend and @instrument.blade.saw == old @instrument.blade.saw
+  claim own_saw.instrument.aim == bend
+    and own_saw.instrument.blade.saw == old own_saw.instrument.blade.saw
   claim not is_ghost_playing(@rehearsal) and is_freshly_pinned(@grip)
   claim @playing_role != :ghost and @tuner.is_idle()
 
@@ -116,7 +85,7 @@ pub fn settle_on(bend: Bend) {
 
 pub fn grab(pointer: Pointer) {
   if @grip is not none { return }
-  knob = lever.knob_of(@blade.points)
+  knob = lever.knob_of(own_saw.blade.points)
   @grip = Grip(pointer, knob)
   if not is_on_knob(pointer, knob) { drag(pointer) }
 }
@@ -124,41 +93,41 @@ pub fn grab(pointer: Pointer) {
 pub fn drag(pointer: Pointer) {
   // Only a pointer that's holding the knob, and is still down, can bend the saw.
   claim (pointer.is_down and (old @grip)?.pointer.id == pointer.id)
-    or identical(@instrument, old @instrument)
+    or identical(own_saw.instrument, old own_saw.instrument)
 
   // A slip of a pinned knob changes nothing that's played, and leaves the pin where it was.
   claim if old @grip is some(grip) and is_slip(grip, pointer) {
-    identical(@instrument, old @instrument)
+    identical(own_saw.instrument, old own_saw.instrument)
       and (not pointer.is_down or identical(@grip?.pin, grip.pin))
   }
 
   if not pointer.is_down { return let_go(pointer.id) }
   if edit @grip is some(grip) and grip.pointer.id == pointer.id {
-    bend = grip.follow(pointer, @saw, @aim) else return
+    bend = grip.follow(pointer, own_saw.saw, own_saw.aim) else return
     aim_at(bend)
   }
 }
 
 pub fn let_go(id: Int) {
-  claim identical(@instrument, old @instrument)
+  claim identical(own_saw.instrument, old own_saw.instrument)
 
   if @grip?.pointer.id == id { @grip = none }
 }
 
-pub fn ease() { settle_on(tuning.tuned(@saw, @aim)) }
+pub fn ease() { settle_on(tuning.tuned(own_saw.saw, own_saw.aim)) }
 
 pub fn toggle_tuner() { @tuner.toggle(Clock.monotonic()) }
 
 fn keep_in_tune() {
   // It only moves the aim, so it neither strikes nor damps the saw.
-  claim identical(@instrument, (old @instrument).aimed_at(@instrument.aim))
+  claim identical(own_saw.instrument, (old own_saw.instrument).aimed_at(own_saw.instrument.aim))
 
   // With the switch off it does nothing, and it leaves the ghost's bend and a pad's alone.
   claim if old @tuner == :off { @tuner == :off and identical(@grip, old @grip) }
   claim if old @tuner.is_idle()
       or is_ghost_playing(old @rehearsal)
       or is_ghost_replaying(old @playback) {
-    identical(@instrument, old @instrument)
+    identical(own_saw.instrument, old own_saw.instrument)
       and identical(@rehearsal, old @rehearsal)
       and identical(@playback, old @playback)
   }
@@ -167,8 +136,8 @@ fn keep_in_tune() {
 
   // Easing would take the saw from the ghost, so the half second begins when it's given back.
   if @performer == :ghost or @playing_role == :ghost { return @tuner.restart(now) }
-  bend = @tuner.advance(@instrument, held.hands.is_trembling, now) else return
-  make(:aim_at(bend))
+  bend = @tuner.advance(own_saw.instrument, held.hands.is_trembling, now) else return
+  own_saw.make(:aim_at(bend))
   pin_knob()
 }
 
@@ -184,38 +153,38 @@ pub fn strike() {
   claim @tuner == old @tuner
 
   take_over()
-  make(:strike)
+  own_saw.make(:strike)
 }
 
 // A tune's notes were fitted to one saw, so it can't go on with another.
 pub fn take_up(chosen: Saw) {
-  if chosen != @saw {
+  if chosen != own_saw.saw {
     take_over()
     stop_tune()
     @tuner.restart(Clock.monotonic())
   }
 
-  make(:take_up(chosen))
+  own_saw.make(:take_up(chosen))
 }
 
 pub fn start_tune(tune: Tune, who: Performer) {
-  claim @playback is none and (who == :player or @recording is none)
+  claim @playback is none and (who == :player or recorder.recording is none)
 
-  if who == :ghost { end_recording() }
+  if who == :ghost { recorder.end() }
   stop_take()
-  @rehearsal = Rehearsal(tune, @saw, who)
+  @rehearsal = Rehearsal(tune, own_saw.saw, who)
 }
 
 pub fn stop_tune() { @rehearsal = none }
 
 pub fn start_take(id: Str, role: Role, take performance: Performance) {
-  claim @rehearsal is none and @recording is none
+  claim @rehearsal is none and recorder.recording is none
   claim is_ghost_replaying(@playback) == (role == :ghost)
 
   stop_all()
   replay = match role {
-    :ghost => Replay.start(performance, edit @instrument)
-    :partner => Replay.start(performance, edit @partner)
+    :ghost => own_saw.start_replay(performance)
+    :partner => partner.start_replay(performance)
   }
 
   @playback = Playback { id, role, began: Clock.monotonic(), replay }
@@ -224,7 +193,7 @@ pub fn start_take(id: Str, role: Role, take performance: Performance) {
 // The player can't damp the partner, so it isn't left ringing.
 pub fn stop_take() {
   @playback = none
-  @partner.hush()
+  partner.hush()
 }
 
 pub fn start_recording() {
@@ -234,22 +203,13 @@ pub fn start_recording() {
 
   // A take that's being played along with starts again, so that the two line up.
   if copy @playback is some(along) { start_take(along.id, :partner, along.replay.performance) }
-  @recording = Recording(@instrument)
-  @recording_began = Clock.monotonic()
-  @seconds_recorded = 0
-}
-
-pub fn end_recording() {
-  claim @recording is none
-
-  if @recording is some(recording) { takes.keep(recording.finish(ms_since(@recording_began))) }
-  @recording = none
+  recorder.start()
 }
 
 pub fn stop_all() {
-  claim @rehearsal is none and @playback is none and @recording is none
+  claim @rehearsal is none and @playback is none and recorder.recording is none
 
-  end_recording()
+  recorder.end()
   stop_tune()
   stop_take()
 }
@@ -257,7 +217,7 @@ pub fn stop_all() {
 // The ghost gives the saw back as soon as the player touches it.
 fn take_over() {
   claim not is_ghost_playing(@rehearsal) and not is_ghost_replaying(@playback)
-  claim identical(@instrument, old @instrument)
+  claim identical(own_saw.instrument, old own_saw.instrument)
 
   if @performer == :ghost { stop_tune() }
   if @playing_role == :ghost { stop_take() }
@@ -267,16 +227,19 @@ task hush_when_hidden {
   loop {
     await Window.wait_for(["visibilitychange"])
     if not Window.is_visible() {
-      end_recording()
+      recorder.end()
       hush()
     }
   }
 }
 
 fn hush() {
-  claim @instrument.level == 0.0 and @instrument.clanks == old @instrument.clanks
-  claim @instrument.aim == old @instrument.aim and not is_ghost_playing(@rehearsal)
-  claim @playback is none and @partner.level == 0.0 and @partner.clanks == old @partner.clanks
+  claim own_saw.instrument.level == 0.0
+    and own_saw.instrument.clanks == old own_saw.instrument.clanks
+  claim own_saw.instrument.aim == old own_saw.instrument.aim and not is_ghost_playing(@rehearsal)
+  claim @playback is none
+    and partner.instrument.level == 0.0
+    and partner.instrument.clanks == old partner.instrument.clanks
   claim @grip is none
   claim if old @rehearsal is some(run) and run.performer == :player {
     @rehearsal?.at == run.at and @rehearsal?.breaks == run.breaks
@@ -284,7 +247,7 @@ fn hush() {
 
   take_over()
   stop_take()
-  @instrument.hush()
+  own_saw.hush()
   if edit @rehearsal is some(run) { run.excuse_silence() }
 
   // A pointer that's let go in another tab is never reported.
@@ -299,21 +262,14 @@ task play {
 
     // A hidden tab gets no frames, so a long gap counts as a short one.
     advance((1000.0 * (now - last_frame)).round().to_int_clamped(0, longest_frame_micros))
-    time_recording()
+    recorder.keep_time()
     last_frame = now
   }
 }
 
-fn time_recording() {
-  if not @is_recording { return }
-  ms = ms_since(@recording_began)
-  @seconds_recorded = ms / 1000
-  if ms >= longest_take_ms { end_recording() }
-}
-
 fn advance_take() {
   // A take that's played along with never touches the player's saw.
-  claim is_ghost_replaying(old @playback) or identical(@instrument, old @instrument)
+  claim is_ghost_replaying(old @playback) or identical(own_saw.instrument, old own_saw.instrument)
   claim not is_ghost_replaying(@playback) or is_ghost_replaying(old @playback)
   claim identical(@rehearsal, old @rehearsal)
 
@@ -327,9 +283,9 @@ fn advance_take() {
   if edit @playback is some(playback) {
     ms = ms_since(playback.began)
     if playback.role == :ghost {
-      @own_cues = playback.replay.advance(edit @instrument, ms)
+      @own_cues = own_saw.advance_replay(edit playback.replay, ms)
     } else {
-      @partner_cues = playback.replay.advance(edit @partner, ms)
+      @partner_cues = partner.advance_replay(edit playback.replay, ms)
     }
 
     if playback.replay.is_over() { @playback = none }
@@ -338,16 +294,11 @@ fn advance_take() {
   if was_replaying and @playback is none { @tuner.settle() }
 }
 
-// Between takes, nobody's hands are on the partner.
-fn ring_out(seconds: F64) {
-  if @playing_role != :partner { @partner.advance(Hands {}, seconds) }
-}
-
 fn advance(micros: FrameTime) {
   // Only the ghost moves the aim here, and only while its tune or its take lasts.
   claim is_ghost_playing(old @rehearsal)
     or is_ghost_replaying(old @playback)
-    or @instrument.aim == old @instrument.aim
+    or own_saw.instrument.aim == old own_saw.instrument.aim
 
   // Nor does playing on restart the tuner.
   claim @tuner == old @tuner or @tuner == :settled
@@ -356,18 +307,17 @@ fn advance(micros: FrameTime) {
   if held.is_any_held { take_over() }
   prove is_ghost_playing(old @rehearsal) or not is_ghost_playing(@rehearsal)
   advance_take()
-  prove is_ghost_replaying(old @playback) or @instrument.aim == old @instrument.aim
+  prove is_ghost_replaying(old @playback) or own_saw.instrument.aim == old own_saw.instrument.aim
   prove @tuner == old @tuner or @tuner == :settled
-  ring_out(seconds)
+  if @playing_role != :partner { partner.ring_out(seconds) }
   if @playing_role == :ghost { return }
 
   if @rehearsal is some(run) and run.performer == :ghost and run.step() is some(next) {
-    @instrument.aim_at(next.bend)
-    @instrument.advance(run.ghost_hands(), seconds)
+    own_saw.follow_ghost(next.bend, run.ghost_hands(), seconds)
   } else {
-    make(:frame(held.hands, micros))
+    own_saw.make(:frame(held.hands, micros))
   }
 
-  heard = @sound
+  heard = own_saw.sound
   if edit @rehearsal is some(run) { run.advance(heard, seconds) }
 }

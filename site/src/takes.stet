@@ -5,6 +5,7 @@ import widgets/toasts
 import ./rules/library { has_room, most_takes, new_take, oldest_first }
 import ./rules/performance { Performance }
 import ./studio { Role }
+import ./studio/recorder
 import ./synth/wav
 import ./take_files
 
@@ -15,8 +16,8 @@ pub action toggle_recording() {
   queue if running
 
   await until take_files.has_loaded
-  if studio.is_recording {
-    studio.end_recording()
+  if recorder.is_recording {
+    recorder.end()
   } else if has_room(@entries.size, false) {
     studio.start_recording()
   } else {
@@ -61,7 +62,7 @@ pub action delete(id: Text) {
   deleted = copy take_files.all.get(id) else return
   take_files.put(id, none)
   if not await toasts.show_with_button("Deleted {deleted.name}.", "Undo") { return }
-  if has_room(@entries.size, studio.is_recording) {
+  if has_room(@entries.size, recorder.is_recording) {
     take_files.put(id, deleted)
   } else {
     toasts.show("There's no room to bring back {deleted.name}.", kind: :warning)

@@ -2,6 +2,8 @@
 import ../held { Control }
 import ../rules/library { clock_text }
 import ../studio
+import ../studio/own_saw
+import ../studio/recorder
 import ../takes
 
 pub view Controls() {
@@ -21,12 +23,12 @@ pub view Controls() {
 view RecordButton() {
   <button
     class="record"
-    class.recording={studio.is_recording}
-    aria-label={if studio.is_recording { "Stop recording" } else { "Record" }}
+    class.recording={recorder.is_recording}
+    aria-label={if recorder.is_recording { "Stop recording" } else { "Record" }}
     on.click={takes.toggle_recording()}
   >
-    if studio.is_recording {
-      <span class="time">{clock_text(studio.seconds_recorded)}</span>"Stop"
+    if recorder.is_recording {
+      <span class="time">{clock_text(recorder.seconds)}</span>"Stop"
     } else {
       <kbd>"R"</kbd>"Record"
     }
@@ -59,25 +61,25 @@ fn advice() -> Str {
     return "This is how you played it. Drag the knob to take over."
   }
 
-  spot = studio.blade.spot else return advice_without_spot()
-  if studio.is_scraping {
-    return if spot.place > studio.bow.place {
+  spot = own_saw.blade.spot else return advice_without_spot()
+  if own_saw.is_scraping {
+    return if spot.place > own_saw.bow.place {
       "Scraping! Slide the bow toward the tip."
     } else {
       "Scraping! Slide the bow toward the heel."
     }
   }
 
-  if studio.bow.is_drawn {
+  if own_saw.bow.is_drawn {
     return "It sings. Drag the knob, and chase the spot with the bow."
   }
 
-  if studio.level > 0.0 { return "It's still ringing. Drag the knob to bend the note." }
+  if own_saw.level > 0.0 { return "It's still ringing. Drag the knob to bend the note." }
   "Bow the glowing spot, and drag the amber knob to bend the note."
 }
 
 fn advice_without_spot() -> Str {
-  if studio.blade.bend.dip > 0 {
+  if own_saw.blade.bend.dip > 0 {
     "The curve never reverses. Draw the knob toward the handle."
   } else {
     "The curve never reverses. Draw the knob down and toward the handle."

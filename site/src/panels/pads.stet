@@ -4,13 +4,13 @@ import ../rules/blade { Blade }
 import ../rules/notes
 import ../rules/shelf { Pad, pad_count }
 import ../saved
-import ../studio
+import ../studio/own_saw
 
 pub view Pads() {
   <section class="pads" tabindex="-1">
     <h2>"Saved bends " <small>"keys 1 to {pad_count}, for this saw"</small></h2>
     for pad in 1..=pad_count {
-      <PadButtons pad={pad} bend={saved.shelf.get(studio.saw, pad)}/>
+      <PadButtons pad={pad} bend={saved.shelf.get(own_saw.saw, pad)}/>
     }
     if saved.is_unreadable {
       <p role="alert" class="warning">
@@ -23,14 +23,14 @@ pub view Pads() {
 }
 
 view PadButtons(pad: Pad, bend: Bend?) {
-  live note = bend.map(it => note_text(Blade(studio.saw, it).pitch()))
+  live note = bend.map(it => note_text(Blade(own_saw.saw, it).pitch()))
 
   <div>
     <button
       class="pad"
       class.vacant={bend is none}
       aria-label={if @note is some(note) { "Pad {pad}: {note}" } else { "Save to pad {pad}" }}
-      aria-pressed={bend.map(it => it == studio.aim)}
+      aria-pressed={bend.map(it => it == own_saw.aim)}
       on.click={saved.press(pad)}
     >
       <small>"{pad}"</small>

@@ -1,10 +1,10 @@
 // Names the note that the blade is bent to.
 import ../rules/notes
-import ../studio
+import ../studio/own_saw
 
 pub view Readout() {
   <section class="readout" aria-label="The note">
-    if studio.blade.spot is some(spot) {
+    if own_saw.blade.spot is some(spot) {
       <p>
         <strong class="note">{notes.name(spot.tone.note())}</strong>
         <span class="cents">{tuning(notes.cents_off(spot.tone.pitch()))}</span>
@@ -13,9 +13,9 @@ pub view Readout() {
         <div><dt>"Pitch"</dt><dd>"{spot.tone.hertz.to_fixed(1)} Hz"</dd></div>
         <div><dt>"Rings for"</dt><dd>"{spot.tone.ring_seconds.to_fixed(1)} s"</dd></div>
         <div><dt>"From heel"</dt><dd>"{(spot.place / 10.0).to_fixed(1)} cm"</dd></div>
-        if studio.level > 0.0 {
+        if own_saw.level > 0.0 {
           <div class="alive">
-            <dt>"Alive for"</dt><dd>"{studio.seconds_alive.to_fixed(1)} s"</dd>
+            <dt>"Alive for"</dt><dd>"{own_saw.seconds_alive.to_fixed(1)} s"</dd>
           </div>
         }
       </dl>

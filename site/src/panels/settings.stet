@@ -3,6 +3,7 @@ import ../held
 import ../rules/bend { Bend, least_dip, most_curl, most_dip }
 import ../speaker
 import ../studio
+import ../studio/own_saw
 
 pub view Settings() {
   <section class="settings">
@@ -13,22 +14,22 @@ pub view Settings() {
       type="range"
       min={least_dip}
       max={most_dip}
-      value={studio.aim.dip}
-      aria-valuetext={dip_text(studio.aim)}
-      on.input={studio.bend_to(Bend { ..studio.aim, dip: value })}
+      value={own_saw.aim.dip}
+      aria-valuetext={dip_text(own_saw.aim)}
+      on.input={studio.bend_to(Bend { ..own_saw.aim, dip: value })}
     />
-    <span class="figure">{dip_text(studio.aim)}</span>
+    <span class="figure">{dip_text(own_saw.aim)}</span>
     <label for="curl">"Curl"</label>
     <input
       id="curl"
       type="range"
       min="0"
       max={most_curl}
-      value={studio.aim.curl}
-      aria-valuetext={curl_text(studio.aim)}
-      on.input={studio.bend_to(Bend { ..studio.aim, curl: value })}
+      value={own_saw.aim.curl}
+      aria-valuetext={curl_text(own_saw.aim)}
+      on.input={studio.bend_to(Bend { ..own_saw.aim, curl: value })}
     />
-    <span class="figure">{curl_text(studio.aim)}</span>
+    <span class="figure">{curl_text(own_saw.aim)}</span>
     <label for="volume">"Volume"</label>
     <input
       id="volume"
@@ -49,7 +50,7 @@ pub view Settings() {
       <button
         class="small"
         aria-label="Ease into tune"
-        disabled={studio.blade.spot is none}
+        disabled={own_saw.blade.spot is none}
         on.click={studio.ease()}
       >
         "Ease into tune" <kbd>"E"</kbd>

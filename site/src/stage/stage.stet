@@ -2,6 +2,7 @@
 import page
 import ../rules/shape { link_count }
 import ../studio
+import ../studio/own_saw
 import ./bow_stick { BowStick }
 import ./fret_lines { Bright, BrightFrets, DimFrets, FretNames }
 import ./ghost { Clank, Ghost }
@@ -11,7 +12,7 @@ import ./steel
 pub view Stage() {
   // The millimeters to a pixel, which the lettering has to make up for.
   var scale = 1.0
-  live bright = Bright { nearest: studio.blade.spot?.tone.note(), wanted: studio.step?.note }
+  live bright = Bright { nearest: own_saw.blade.spot?.tone.note(), wanted: studio.step?.note }
 
   task measure {
     await page.watch_rect(".stage", found => {
@@ -40,26 +41,26 @@ pub view Stage() {
         <stop offset="1" stop-color="#8ff5d8" stop-opacity="0"/>
       </radialGradient>
     </defs>
-    <DimFrets saw={studio.saw} bright={@bright}/>
-    <steel.Handsaw blade={studio.blade}/>
-    <steel.Lever blade={studio.blade} is_held={studio.is_knob_held}/>
-    <BrightFrets saw={studio.saw} bright={@bright}/>
-    if studio.blade.spot is some(spot) {
-      <steel.Spot saw={studio.saw} spot={spot} scale={@scale} is_named={not studio.bow.is_drawn}/>
+    <DimFrets saw={own_saw.saw} bright={@bright}/>
+    <steel.Handsaw blade={own_saw.blade}/>
+    <steel.Lever blade={own_saw.blade} is_held={studio.is_knob_held}/>
+    <BrightFrets saw={own_saw.saw} bright={@bright}/>
+    if own_saw.blade.spot is some(spot) {
+      <steel.Spot saw={own_saw.saw} spot={spot} scale={@scale} is_named={not own_saw.bow.is_drawn}/>
     }
-    if studio.blade.spot is some(spot) and studio.level > 0.0 {
-      middle = spot.point + picture.depth * (studio.saw.width_at(spot.place) / 2.0)
-      <Ghost from={middle} level={studio.level} is_choked={studio.is_scraping}/>
+    if own_saw.blade.spot is some(spot) and own_saw.level > 0.0 {
+      middle = spot.point + picture.depth * (own_saw.saw.width_at(spot.place) / 2.0)
+      <Ghost from={middle} level={own_saw.level} is_choked={own_saw.is_scraping}/>
     }
-    if studio.sound.clanks > 0 {
-      <Clank key={studio.sound.clanks} at={studio.blade.points[link_count / 2]}/>
+    if own_saw.sound.clanks > 0 {
+      <Clank key={own_saw.sound.clanks} at={own_saw.blade.points[link_count / 2]}/>
     }
-    <BowStick blade={studio.blade} bow={studio.bow}/>
+    <BowStick blade={own_saw.blade} bow={own_saw.bow}/>
     <FretNames
-      saw={studio.saw}
+      saw={own_saw.saw}
       bright={@bright}
       scale={@scale}
-      taken={steel.patches_of(studio.blade.spot, @scale)}
+      taken={steel.patches_of(own_saw.blade.spot, @scale)}
     />
   </svg>
 }
