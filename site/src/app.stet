@@ -12,7 +12,7 @@ import ./panels/take_list { TakeList, TakeProgress }
 import ./speaker
 import ./stage/night { Night }
 import ./stage/stage { Stage }
-import ./studio
+import ./studio/piece
 import ./takes
 
 with speaker.Audio = speaker.WebAudio {}
@@ -32,9 +32,9 @@ view Page() {
       <Night/>
       <header>
         <h1>"The Singing Saw"</h1>
-        if studio.rehearsal is some(run) {
+        if piece.rehearsal is some(run) {
           <Progress run={run}/>
-        } else if takes.playing is some(entry) and studio.playing_ms is some(ms) {
+        } else if takes.playing is some(entry) and piece.take_ms is some(ms) {
           <TakeProgress entry={entry} ms={ms}/>
         } else {
           <p class="tagline">"Bend it into an S, and bow where the curve reverses."</p>

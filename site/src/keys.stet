@@ -5,6 +5,7 @@ import ./rules/keyboard
 import ./rules/shelf { Pad, pad_count }
 import ./saved
 import ./studio
+import ./studio/piece
 import ./takes
 
 pub type Action = strike | ease | record | stop | pad(Pad)
@@ -51,7 +52,7 @@ pub fn press(typed: KeyEvent) {
       :strike => studio.strike()
       :ease => studio.ease()
       :record => takes.toggle_recording()
-      :stop => studio.stop_all()
+      :stop => piece.stop_all()
       :pad(pad) => saved.press(pad)
     }
   }

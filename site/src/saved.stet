@@ -2,10 +2,10 @@
 import storage
 import widgets/toasts
 import ./rules/grip { is_freshly_pinned }
-import ./rules/rehearsal { is_ghost_playing }
 import ./rules/shelf { Pad, Shelf, from_text }
 import ./studio
 import ./studio/own_saw
+import ./studio/piece { is_ghost_on_saw }
 
 // Only `:unsent` outlasts a crash. Earlier versions of the page kept the shelf in `:local`, and
 // that one stands in until the first change.
@@ -29,8 +29,7 @@ pub fn press(pad: Pad) {
   claim if (old @shelf).get(old own_saw.saw, pad) is some(bend) {
     own_saw.aim == bend
       and own_saw.saw == old own_saw.saw
-      and not is_ghost_playing(studio.rehearsal)
-      and studio.playing_role != :ghost
+      and not is_ghost_on_saw(piece.current)
       and is_freshly_pinned(studio.grip)
       and studio.tuner.is_idle()
   }

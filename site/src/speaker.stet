@@ -1,9 +1,9 @@
 // Keeps a Duet on the browser's audio thread, and tells it what the saws are doing.
 import browser
 import sound
-import ./studio
 import ./studio/own_saw
 import ./studio/partner
+import ./studio/piece
 import ./synth/duet { Duet }
 
 // This is a port so that the page tests, which can't hear, can play with no sound.
@@ -68,7 +68,7 @@ action speak() {
   @trouble = none
   loop {
     (latest, gain) = (own_saw.sound, (F64(@volume) / 100.0).powi(2))
-    (own_cues, partner_cues) = studio.collect_cues()
+    (own_cues, partner_cues) = piece.collect_cues()
     await duet.run((edit it) => it.tell(own_cues, partner_cues, gain))
 
     // A tab that has just been hidden gets no frame in which to tell of its hush.

@@ -4,13 +4,14 @@ import worker
 import widgets/toasts
 import ./rules/library { has_room, most_takes, new_take, oldest_first }
 import ./rules/performance { Performance }
-import ./studio { Role }
+import ./studio
+import ./studio/piece { Role }
 import ./studio/recorder
 import ./synth/wav
 import ./take_files
 
 pub live entries = oldest_first(take_files.all)
-pub live playing = @entries.first_where(entry => entry.id == studio.playing_id)
+pub live playing = @entries.first_where(entry => entry.id == piece.take_id)
 
 pub action toggle_recording() {
   queue if running
@@ -36,7 +37,7 @@ pub fn keep(take recorded: Performance?) {
 
 pub fn play(id: Str, role: Role) {
   chosen = take_files.all.get(id) else return
-  studio.start_take(id, role, chosen.performance)
+  piece.start_take(id, role, chosen.performance)
 }
 
 pub action download(id: Text) {
@@ -71,7 +72,7 @@ pub action delete(id: Text) {
 
 // It may have been deleted in another tab.
 task stop_deleted {
-  run while studio.playing_id is not none and @playing is none
+  run while piece.take_id is not none and @playing is none
 
-  studio.stop_take()
+  piece.stop_take()
 }

@@ -3,6 +3,7 @@ import ../held { Control }
 import ../rules/library { clock_text }
 import ../studio
 import ../studio/own_saw
+import ../studio/piece
 import ../studio/recorder
 import ../takes
 
@@ -53,12 +54,11 @@ view HeldButton(control: Control, cap: Str, label: Str) {
 }
 
 fn advice() -> Str {
-  if studio.performer == :ghost {
-    return "Watch the bow chase the spot. Drag the knob to take over."
-  }
-
-  if studio.playing_role == :ghost {
-    return "This is how you played it. Drag the knob to take over."
+  if piece.ghost is some(ghost) {
+    return match ghost {
+      :playing_tune => "Watch the bow chase the spot. Drag the knob to take over."
+      :replaying_take => "This is how you played it. Drag the knob to take over."
+    }
   }
 
   spot = own_saw.blade.spot else return advice_without_spot()

@@ -2,7 +2,7 @@
 import ../rules/notes
 import ../rules/rehearsal { Performer, Rehearsal }
 import ../rules/tunes { Tune }
-import ../studio
+import ../studio/piece
 
 const notes_ahead = 7
 
@@ -18,12 +18,15 @@ pub view Songbook() {
 }
 
 view StartButton(tune: Tune, performer: Performer, verb: Str) {
-  live is_running = studio.performer == performer and studio.rehearsal?.tune == tune
+  live is_running = piece.rehearsal is some(run)
+    and run.tune == tune
+    and run.performer == performer
+    and piece.step is not none
   live word = if @is_running { "Stop" } else { verb }
 
   fn toggle() {
-    if @is_running { return studio.stop_tune() }
-    studio.start_tune(tune, performer)
+    if @is_running { return piece.stop_tune() }
+    piece.start_tune(tune, performer)
 
     // On a phone, the saw is above the top of the screen by now.
     Window.scroll_into_view("scene")

@@ -2,7 +2,7 @@
 import browser
 import icons { Icon }
 import ../rules/library { Entry, clock_text, most_takes, shortened }
-import ../studio { Role }
+import ../studio/piece { Role }
 import ../take_files
 import ../takes
 
@@ -116,11 +116,11 @@ view NameField(entry: Entry, on.close) {
 }
 
 view StartButton(entry: Entry, role: Role, verb: Str) {
-  live is_running = studio.playing_id == entry.id and studio.playing_role == role
+  live is_running = piece.take_id == entry.id and piece.take_role == role
   live word = if @is_running { "Stop" } else { verb }
 
   fn toggle() {
-    if @is_running { return studio.stop_take() }
+    if @is_running { return piece.stop_take() }
     takes.play(entry.id, role)
 
     // On a phone, the saw is above the top of the screen by now.
@@ -140,7 +140,7 @@ view StartButton(entry: Entry, role: Role, verb: Str) {
 pub view TakeProgress(entry: Entry, ms: Int) {
   <div class="playback">
     <p role="status">
-      if studio.playing_role == :ghost {
+      if piece.take_role == :ghost {
         "The ghost is playing {entry.name}."
       } else {
         "Playing along with {entry.name}."

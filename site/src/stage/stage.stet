@@ -3,6 +3,7 @@ import page
 import ../rules/shape { link_count }
 import ../studio
 import ../studio/own_saw
+import ../studio/piece
 import ./bow_stick { BowStick }
 import ./fret_lines { Bright, BrightFrets, DimFrets, FretNames }
 import ./ghost { Clank, Ghost }
@@ -12,7 +13,7 @@ import ./steel
 pub view Stage() {
   // The millimeters to a pixel, which the lettering has to make up for.
   var scale = 1.0
-  live bright = Bright { nearest: own_saw.blade.spot?.tone.note(), wanted: studio.step?.note }
+  live bright = Bright { nearest: own_saw.blade.spot?.tone.note(), wanted: piece.step?.note }
 
   task measure {
     await page.watch_rect(".stage", found => {
