@@ -1,5 +1,4 @@
 import widgets/toasts
-import ./fingers
 import ./keys
 import ./panels/controls { Controls }
 import ./panels/help { Help }
@@ -14,6 +13,11 @@ import ./stage/night { Night }
 import ./stage/stage { Stage }
 import ./studio/piece
 import ./takes
+
+// These have tasks that start with the page, and nothing calls them.
+import ./fingers
+import ./studio/frames
+import ./studio/hiding
 
 with speaker.Audio = speaker.WebAudio {}
 

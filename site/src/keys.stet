@@ -4,8 +4,8 @@ import ./held { Control }
 import ./rules/keyboard
 import ./rules/shelf { Pad, pad_count }
 import ./saved
-import ./studio
 import ./studio/piece
+import ./studio/player
 import ./takes
 
 pub type Action = strike | ease | record | stop | pad(Pad)
@@ -49,8 +49,8 @@ pub fn press(typed: KeyEvent) {
     held.hold(:key(event.code), control)
   } else if not event.repeat and @listener.press(event, commands) is some(action) {
     match action {
-      :strike => studio.strike()
-      :ease => studio.ease()
+      :strike => player.strike()
+      :ease => player.ease()
       :record => takes.toggle_recording()
       :stop => piece.stop_all()
       :pad(pad) => saved.press(pad)

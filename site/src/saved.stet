@@ -3,9 +3,11 @@ import storage
 import widgets/toasts
 import ./rules/grip { is_freshly_pinned }
 import ./rules/shelf { Pad, Shelf, from_text }
-import ./studio
+import ./studio/easing
+import ./studio/knob
 import ./studio/own_saw
 import ./studio/piece { is_ghost_on_saw }
+import ./studio/player
 
 // Only `:unsent` outlasts a crash. Earlier versions of the page kept the shelf in `:local`, and
 // that one stands in until the first change.
@@ -30,13 +32,13 @@ pub fn press(pad: Pad) {
     own_saw.aim == bend
       and own_saw.saw == old own_saw.saw
       and not is_ghost_on_saw(piece.current)
-      and is_freshly_pinned(studio.grip)
-      and studio.tuner.is_idle()
+      and is_freshly_pinned(knob.grip)
+      and easing.tuner.is_idle()
   }
 
   (saw, aim) = (own_saw.saw, own_saw.aim)
   if @shelf.get(saw, pad) is some(bend) {
-    studio.settle_on(bend)
+    player.settle_on(bend)
   } else {
     _ = @slot.change(it => it.save(saw, pad, aim))
   }

@@ -4,8 +4,8 @@ import worker
 import widgets/toasts
 import ./rules/library { has_room, most_takes, new_take, oldest_first }
 import ./rules/performance { Performance }
-import ./studio
 import ./studio/piece { Role }
+import ./studio/player
 import ./studio/recorder
 import ./synth/wav
 import ./take_files
@@ -20,7 +20,7 @@ pub action toggle_recording() {
   if recorder.is_recording {
     recorder.end()
   } else if has_room(@entries.size, false) {
-    studio.start_recording()
+    player.start_recording()
   } else {
     toasts.show(
       "There's room for only {most_takes} takes. Delete one to record another.",

@@ -1,9 +1,9 @@
 // The row of keys under the saw, which can also be pressed with a pointer or a finger.
 import ../held { Control }
 import ../rules/library { clock_text }
-import ../studio
 import ../studio/own_saw
 import ../studio/piece
+import ../studio/player
 import ../studio/recorder
 import ../takes
 
@@ -14,7 +14,7 @@ pub view Controls() {
       <HeldButton control={:toward_heel} cap="A ←" label="To heel"/>
       <HeldButton control={:toward_tip} cap="→ D" label="To tip"/>
       <HeldButton control={:bow} cap="Space" label="Hold to bow"/>
-      <button aria-label="Strike" on.click={studio.strike()}><kbd>"S"</kbd>"Strike"</button>
+      <button aria-label="Strike" on.click={player.strike()}><kbd>"S"</kbd>"Strike"</button>
       <HeldButton control={:tremble} cap="W" label="Tremble"/>
       <RecordButton/>
     </div>

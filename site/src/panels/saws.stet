@@ -4,8 +4,8 @@ import ../rules/notes
 import ../rules/saw { Saw, blade_length }
 import ../rules/vector { Vector }
 import ../stage/picture { polyline }
-import ../studio
 import ../studio/own_saw
+import ../studio/player
 
 const tooth_count = 24
 
@@ -14,7 +14,7 @@ pub view Saws() {
     <h2>"Saws"</h2>
     for saw in Saw.all {
       chart = chart_of(saw)
-      <button aria-pressed={own_saw.saw == saw} on.click={studio.take_up(saw)}>
+      <button aria-pressed={own_saw.saw == saw} on.click={player.take_up(saw)}>
         <svg viewBox="-70 -215 670 225" role="img" aria-label={saw.outline}>
           <polygon points={polyline(silhouette(saw))}/>
           <rect

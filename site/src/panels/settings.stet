@@ -2,8 +2,9 @@
 import ../held
 import ../rules/bend { Bend, least_dip, most_curl, most_dip }
 import ../speaker
-import ../studio
+import ../studio/easing
 import ../studio/own_saw
+import ../studio/player
 
 pub view Settings() {
   <section class="settings">
@@ -16,7 +17,7 @@ pub view Settings() {
       max={most_dip}
       value={own_saw.aim.dip}
       aria-valuetext={dip_text(own_saw.aim)}
-      on.input={studio.bend_to(Bend { ..own_saw.aim, dip: value })}
+      on.input={player.bend_to(Bend { ..own_saw.aim, dip: value })}
     />
     <span class="figure">{dip_text(own_saw.aim)}</span>
     <label for="curl">"Curl"</label>
@@ -27,7 +28,7 @@ pub view Settings() {
       max={most_curl}
       value={own_saw.aim.curl}
       aria-valuetext={curl_text(own_saw.aim)}
-      on.input={studio.bend_to(Bend { ..own_saw.aim, curl: value })}
+      on.input={player.bend_to(Bend { ..own_saw.aim, curl: value })}
     />
     <span class="figure">{curl_text(own_saw.aim)}</span>
     <label for="volume">"Volume"</label>
@@ -44,14 +45,14 @@ pub view Settings() {
       <button class="small" aria-pressed={held.is_bow_guided} on.click={held.toggle_guide()}>
         "Guide my bow"
       </button>
-      <button class="small" aria-pressed={studio.tuner != :off} on.click={studio.toggle_tuner()}>
+      <button class="small" aria-pressed={easing.tuner != :off} on.click={easing.toggle()}>
         "Keep me in tune"
       </button>
       <button
         class="small"
         aria-label="Ease into tune"
         disabled={own_saw.blade.spot is none}
-        on.click={studio.ease()}
+        on.click={player.ease()}
       >
         "Ease into tune" <kbd>"E"</kbd>
       </button>

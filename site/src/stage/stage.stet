@@ -1,7 +1,7 @@
 // The picture that the player plays on.
 import page
 import ../rules/shape { link_count }
-import ../studio
+import ../studio/knob
 import ../studio/own_saw
 import ../studio/piece
 import ./bow_stick { BowStick }
@@ -28,12 +28,12 @@ pub view Stage() {
     viewBox="{picture.left} {picture.top} {picture.width} {picture.height}"
     role="img"
     aria-label="The saw"
-    class.held={studio.is_knob_held}
-    on.pointerdown={if event.button == 0 { studio.grab(picture.pointer_of(event)) }}
-    on.pointermove={studio.drag(picture.pointer_of(event))}
-    on.pointerup={studio.let_go(event.id)}
-    on.pointercancel={studio.let_go(event.id)}
-    on.lostpointercapture={if event.target_is_self { studio.let_go(event.id) }}
+    class.held={knob.is_held}
+    on.pointerdown={if event.button == 0 { knob.grab(picture.pointer_of(event)) }}
+    on.pointermove={knob.drag(picture.pointer_of(event))}
+    on.pointerup={knob.let_go(event.id)}
+    on.pointercancel={knob.let_go(event.id)}
+    on.lostpointercapture={if event.target_is_self { knob.let_go(event.id) }}
   >
     <defs>
       <radialGradient id="glow">
@@ -44,7 +44,7 @@ pub view Stage() {
     </defs>
     <DimFrets saw={own_saw.saw} bright={@bright}/>
     <steel.Handsaw blade={own_saw.blade}/>
-    <steel.Lever blade={own_saw.blade} is_held={studio.is_knob_held}/>
+    <steel.Lever blade={own_saw.blade} is_held={knob.is_held}/>
     <BrightFrets saw={own_saw.saw} bright={@bright}/>
     if own_saw.blade.spot is some(spot) {
       <steel.Spot saw={own_saw.saw} spot={spot} scale={@scale} is_named={not own_saw.bow.is_drawn}/>

@@ -3,7 +3,7 @@
 import ../rules/performance { Cue, Performance, Replay }
 import ../rules/rehearsal { Performer, Rehearsal, is_ghost_playing }
 import ../rules/tunes { Tune }
-import ../studio
+import ./easing
 import ./own_saw
 import ./partner
 import ./recorder
@@ -128,9 +128,9 @@ pub fn advance_take() {
   }
 
   // A take has to end on exactly its own settings, so the tuner is left idle.
-  claim if is_ghost_replaying(old @current) and @current is none { studio.tuner.is_idle() }
-  claim studio.tuner == old studio.tuner
-    or (studio.tuner == :settled and is_ghost_replaying(old @current))
+  claim if is_ghost_replaying(old @current) and @current is none { easing.tuner.is_idle() }
+  claim easing.tuner == old easing.tuner
+    or (easing.tuner == :settled and is_ghost_replaying(old @current))
 
   @own_cues.clear()
   @partner_cues.clear()
@@ -142,7 +142,7 @@ pub fn advance_take() {
     }
 
     if playback.replay.is_over() {
-      if playback.role == :ghost { studio.settle() }
+      if playback.role == :ghost { easing.settle() }
       @current = none
     }
   }
