@@ -32,11 +32,17 @@ fn advance(micros: FrameTime) {
   if held.is_any_held { piece.take_over() }
   piece.advance_take()
   if piece.take_role != :partner { partner.ring_out(seconds) }
+  play_own_saw(micros, seconds)
+  piece.advance_tune(seconds)
+}
+
+fn play_own_saw(micros: FrameTime, seconds: F64) {
+  claim is_ghost_on_saw(old piece.current) or own_saw.instrument.aim == old own_saw.instrument.aim
+  claim easing.tuner == old easing.tuner
+
   match piece.ghost {
     none => own_saw.make(:frame(held.hands, micros))
     some(:playing_tune) => piece.play_step(seconds)
     some(:replaying_take) => {}  // The take has frames of its own.
   }
-
-  piece.advance_tune(seconds)
 }

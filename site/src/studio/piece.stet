@@ -132,6 +132,7 @@ pub fn advance_take() {
   claim easing.tuner == old easing.tuner
     or (easing.tuner == :settled and is_ghost_replaying(old @current))
 
+  was_replaying = @ghost == :replaying_take
   @own_cues.clear()
   @partner_cues.clear()
   if edit @current is some(:playback(playback)) {
@@ -141,11 +142,11 @@ pub fn advance_take() {
       :partner => @partner_cues = partner.advance_replay(edit playback.replay, ms)
     }
 
-    if playback.replay.is_over() {
-      if playback.role == :ghost { easing.settle() }
-      @current = none
-    }
+    if playback.replay.is_over() { @current = none }
   }
+
+  prove easing.tuner == old easing.tuner
+  if was_replaying and @current is none { easing.settle() }
 }
 
 // Returns each saw's sounds that are still to be heard, ending with its present one.
