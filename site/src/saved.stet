@@ -1,4 +1,5 @@
 // Keeps the shelf of saved bends in the browser.
+import json
 import storage
 import widgets/toasts
 import ./rules/grip { is_freshly_pinned }
@@ -9,22 +10,47 @@ import ./studio/own_saw
 import ./studio/piece { is_ghost_on_saw }
 import ./studio/player
 
-// Only `:unsent` outlasts a crash. Earlier versions of the page kept the shelf in `:local`, and
-// that one stands in until the first change.
-live earlier_slot = storage.slot("bends", Shelf(), from_text: from_text, area: :local)
-live slot = storage.slot("bends", @earlier_slot.value, from_text: from_text, area: :unsent)
+const key = "bends"
+
+// What the slot can't tell of the storage: the shelf that an earlier version of the page kept, and
+// whether the text that's in use has anything in it that can't be read.
+data Survey { earlier: Shelf?, is_damaged: Bool }
+
+var survey = take_survey()
+live other_tabs = storage.watch(key, on.outside_change: @survey = take_survey())
+
+// Earlier versions used `:local`, which a crash can lose. That stands in until the first change.
+fn take_survey() -> Survey {
+  earlier = Storage.get(:local, key)
+  in_use = Storage.get(:unsent, key) else earlier
+  Survey {
+    earlier: if earlier is some(text) { from_text(text) } else { none },
+    is_damaged: in_use is some(text) and json.try_decode<Shelf>(text) is none,
+  }
+}
+
+live slot = storage.slot(key, @survey.earlier else Shelf(), from_text: from_text, area: :unsent)
 pub live shelf = @slot.value
 
-pub live is_unreadable =
-  @slot.is_unreadable or (@slot.found is none and @earlier_slot.is_unreadable)
+pub table Loss | message: Str {
+  some_bends   | "Some of your saved bends couldn't be read."
+  all_bends    | "Your saved bends couldn't be read. Saving one starts a new set."
+}
 
-// These are never saved to. They read the same texts all or nothing, which shows whether
-// `from_text` had to leave anything out.
-live earlier_whole = storage.slot("bends", Shelf(), area: :local)
-live whole = storage.slot("bends", Shelf(), area: :unsent)
+pub live loss: Loss? = if not @survey.is_damaged {
+  none
+} else if @slot.is_unreadable or (@slot.found is none and @survey.earlier is none) {
+  :all_bends
+} else {
+  :some_bends
+}
 
-pub live is_damaged =
-  @whole.is_unreadable or (@whole.found is none and @earlier_whole.is_unreadable)
+// A change that's stored replaces any damaged text.
+fn change<R: Owned>(make_change: pure fn(edit Shelf) -> R) -> R {
+  outcome = @slot.change(make_change)
+  @survey = take_survey()
+  outcome
+}
 
 // An empty pad saves the present bend, and a full one returns to its own.
 pub fn press(pad: Pad) {
@@ -40,7 +66,7 @@ pub fn press(pad: Pad) {
   if @shelf.get(saw, pad) is some(bend) {
     player.settle_on(bend)
   } else {
-    _ = @slot.change(it => it.save(saw, pad, aim))
+    _ = change(it => it.save(saw, pad, aim))
   }
 }
 
@@ -48,9 +74,9 @@ pub action clear(pad: Pad) {
   overlap if running
 
   saw = own_saw.saw
-  bend = @slot.change(it => it.clear(saw, pad)) else return
+  bend = change(it => it.clear(saw, pad)) else return
   if not await toasts.show_with_button("Cleared the {saw.title}'s pad {pad}.", "Undo") { return }
-  if not @slot.change(it => it.save(saw, pad, bend)) {
+  if not change(it => it.save(saw, pad, bend)) {
     toasts.show("Pad {pad} has a newer bend, which was kept.", kind: :warning)
   }
 }

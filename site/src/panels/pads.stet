@@ -12,13 +12,7 @@ pub view Pads() {
     for pad in 1..=pad_count {
       <PadButtons pad={pad} bend={saved.shelf.get(own_saw.saw, pad)}/>
     }
-    if saved.is_unreadable {
-      <p role="alert" class="warning">
-        "Your saved bends couldn't be read. Saving one starts a new set."
-      </p>
-    } else if saved.is_damaged {
-      <p role="alert" class="warning">"Some of your saved bends couldn't be read."</p>
-    }
+    if saved.loss is some(loss) { <p role="alert" class="warning">{loss.message}</p> }
   </section>
 }
 

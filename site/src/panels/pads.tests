@@ -164,6 +164,18 @@ test "the page says so if the saved bends can't be read, until a new one is save
   expect tab.count(css(".pads .warning")) == 0 and first_pads(tab) == "F♯5, Save, Save"
 }
 
+test "the warning follows another tab's changes, and outlasts a save that the browser refuses" {
+  (tab, other) = (open_at(4), open_at(4))
+  tab.store(:unsent, "bends", "junk")
+  expect tab.has_text(css(".pads .warning"), "Your saved bends couldn't be read.")
+  tab.set_storage_full(true)
+  tab.press("1")
+  expect tab.has_text(css(".pads .warning"), "Your saved bends couldn't be read.")
+  tab.set_storage_full(false)
+  other.press("2")
+  expect tab.count(css(".pads .warning")) == 0
+}
+
 test "the bends that an earlier version saved are kept, and stay cleared once they're cleared" {
   tab = open_blank_tab()
   tab.store(:local, "bends", `{"bends":[[["carpenter",1],{"dip":305,"curl":450}]]}`)
