@@ -1,6 +1,5 @@
 .songbook { display: grid; grid-template-columns: 1fr 3.75rem 3.75rem; align-items: center; gap: 0.4rem }
 h2 { grid-column: 1 / -1 }
-button.running { border-color: var(--lamp); color: var(--lamp) }
 
 .rehearsal p { color: var(--lamp) }
 ol { display: flex; gap: 0.3rem; margin: 0.5rem 0 0; padding: 0; list-style: none }

@@ -3,6 +3,7 @@ import ../rules/notes
 import ../rules/rehearsal { Performer, Rehearsal }
 import ../rules/tunes { Tune }
 import ../studio/piece
+import ./start_button { StartButton }
 
 const notes_ahead = 7
 
@@ -11,35 +12,22 @@ pub view Songbook() {
     <h2>"Tunes"</h2>
     for tune in Tune.all {
       <span>{tune.title}</span>
-      <StartButton tune={tune} performer={:ghost} verb="Hear"/>
-      <StartButton tune={tune} performer={:player} verb="Try"/>
+      for performer in Performer.all {
+        <StartButton
+          verb={if performer == :ghost { "Hear" } else { "Try" }}
+          title={tune.title}
+          is_running={is_under_way(tune, performer)}
+          on.start={piece.start_tune(tune, performer)}
+          on.stop={piece.stop_tune()}
+        />
+      }
     }
   </section>
 }
 
-view StartButton(tune: Tune, performer: Performer, verb: Str) {
-  live is_running = piece.rehearsal is some(run)
-    and run.tune == tune
-    and run.performer == performer
-    and piece.step is not none
-  live word = if @is_running { "Stop" } else { verb }
-
-  fn toggle() {
-    if @is_running { return piece.stop_tune() }
-    piece.start_tune(tune, performer)
-
-    // On a phone, the saw is above the top of the screen by now.
-    Window.scroll_into_view("scene")
-  }
-
-  <button
-    class="small"
-    class.running={@is_running}
-    aria-label="{@word} {tune.title}"
-    on.click={toggle()}
-  >
-    {@word}
-  </button>
+fn is_under_way(tune: Tune, performer: Performer) -> Bool {
+  run = piece.rehearsal else return false
+  run.tune == tune and run.performer == performer and run.step() is not none
 }
 
 pub view Progress(run: Rehearsal) {

@@ -21,8 +21,7 @@ input { height: 100%; min-height: 0; padding-block: 0 }
 .take-length, .position { color: var(--mist); font-variant-numeric: tabular-nums }
 
 .actions { display: flex; gap: 0.4rem }
-.actions button:not(.icon) { flex: 1; padding-inline: 0 }
-button.running { border-color: var(--lamp); color: var(--lamp) }
+.actions :global(button:not(.icon)) { flex: 1; padding-inline: 0 }
 
 /* A long name is cut short, so that it can't push the saw or the keys aside. */
 .playback { display: grid; grid-template-columns: minmax(0, 1fr) auto; align-items: center; gap: 0.25rem 0.6rem; max-width: 20rem }

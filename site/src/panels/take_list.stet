@@ -5,6 +5,7 @@ import ../rules/library { Entry, clock_text, most_takes, shortened }
 import ../studio/piece { Role }
 import ../take_files
 import ../takes
+import ./start_button { StartButton }
 
 pub view TakeList() {
   <section class="takes" tabindex="-1">
@@ -45,8 +46,15 @@ view Row(entry: Entry) {
       <span class="take-length">{entry.length_text()}</span>
     </div>
     <div class="actions">
-      <StartButton entry={entry} role={:ghost} verb="Hear"/>
-      <StartButton entry={entry} role={:partner} verb="Play along"/>
+      for role in Role.all {
+        <StartButton
+          verb={if role == :ghost { "Hear" } else { "Play along" }}
+          title={entry.name}
+          is_running={piece.take_id == entry.id and piece.take_role == role}
+          on.start={takes.play(entry.id, role)}
+          on.stop={piece.stop_take()}
+        />
+      }
       <button
         class="small icon"
         title="Download"
@@ -113,28 +121,6 @@ view NameField(entry: Entry, on.close) {
     }
     on.keydown.escape={leave()}
   />
-}
-
-view StartButton(entry: Entry, role: Role, verb: Str) {
-  live is_running = piece.take_id == entry.id and piece.take_role == role
-  live word = if @is_running { "Stop" } else { verb }
-
-  fn toggle() {
-    if @is_running { return piece.stop_take() }
-    takes.play(entry.id, role)
-
-    // On a phone, the saw is above the top of the screen by now.
-    Window.scroll_into_view("scene")
-  }
-
-  <button
-    class="small"
-    class.running={@is_running}
-    aria-label="{@word} {entry.name}"
-    on.click={toggle()}
-  >
-    {@word}
-  </button>
 }
 
 pub view TakeProgress(entry: Entry, ms: Int) {

@@ -1,0 +1,1 @@
+button.running { border-color: var(--lamp); color: var(--lamp) }
