@@ -34,16 +34,7 @@ table control_for(key: Str) -> Control? {
 }
 
 pub fn press(typed: KeyEvent) {
-  if typed.ctrl or typed.meta or typed.alt { return }
-
-  // The listener would take Shift and a letter for another shortcut. With Escape, it's the
-  // browser's.
-  event = KeyEvent {
-    ..typed,
-    key: keyboard.meant(typed.key, typed.code, is_shifted: typed.shift),
-    shift: typed.shift and typed.key == "Escape",
-  }
-
+  event = keyboard.meant(typed) else return
   if not event.in_text_field and control_for(event.key.lower_ascii()) is some(control) {
     event.prevent_default()
     held.hold(:key(event.code), control)

@@ -1,8 +1,17 @@
-// Makes sense of a key on any layout of keyboard.
+// Makes sense of a key on any layout of keyboard, with Shift or without.
 import unicode
 
+// Returns the plain press, with no Shift, that this one counts as, or none if it's the browser's.
+pub fn meant(press: KeyEvent) -> KeyEvent? {
+  if press.ctrl or press.meta or press.alt or (press.shift and press.key == "Escape") {
+    return none
+  }
+
+  KeyEvent { ..press, key: key_meant(press.key, press.code, is_shifted: press.shift), shift: false }
+}
+
 // Takes the browser's names for what a key types and for its place, and returns what it counts as.
-pub fn meant(typed: Str, place: Str, is_shifted: Bool = false) -> Text {
+fn key_meant(typed: Str, place: Str, is_shifted: Bool = false) -> Text {
   if place.strip_prefix("Digit") is some(digit) and "1" <= digit <= "8" { return digit }
   if place.strip_prefix("Key") is some(letter)
       and (is_of_another_alphabet(typed) or (is_shifted and hides_a_letter(typed, place))) {

@@ -21,17 +21,17 @@ test "a Latin key goes by what it types, and another alphabet's by its place" {
   typed = layout.letters.split(' ').list()
   for i, letter in us_letters.split(' ').list() {
     expected = if layout.is_latin { typed[i] } else { letter }
-    expect meant(typed[i], "Key{letter.upper_ascii()}") == expected
+    expect key_meant(typed[i], "Key{letter.upper_ascii()}") == expected
   }
 }
 
 test "the top row is 1 to 8, whatever it types" {
   for i, typed in each(Layout.all).top_row.split(' ').list() {
-    expect meant(typed, "Digit{i + 1}") == "{i + 1}"
+    expect key_meant(typed, "Digit{i + 1}") == "{i + 1}"
   }
 }
 
-test meant {
+test key_meant {
   "4", "Numpad4"         => "4"
   "ArrowLeft", "Numpad4" => "ArrowLeft"
   " ", "Space"           => " "
@@ -54,5 +54,12 @@ test "with Shift, a sign goes by its place, unless it's Dvorak's" {
     ("Dead", "KeyE", "Dead"),
     ("Escape", "Escape", "Escape"),
   )
-  expect meant(typed, place, is_shifted: true) == expected and meant(typed, place) == typed
+  expect key_meant(typed, place, is_shifted: true) == expected and key_meant(typed, place) == typed
+}
+
+test "Shift is dropped from a press, but with Escape it's the browser's" {
+  expect meant(KeyEvent { key: "Ы", code: "KeyS", shift: true })
+    == KeyEvent { key: "s", code: "KeyS" }
+  expect meant(KeyEvent { key: "Escape", code: "Escape" }) is not none
+  expect meant(KeyEvent { key: "Escape", code: "Escape", shift: true }) is none
 }
