@@ -1,6 +1,7 @@
 // Keeps a Duet on the browser's audio thread, and tells it what the saws are doing.
 import browser
 import sound
+import worker { Kept }
 import ./studio/own_saw
 import ./studio/partner
 import ./studio/piece
@@ -34,25 +35,34 @@ pub var trouble: Trouble? = none
 
 pub fn set_volume(percent: Volume) { @volume = percent }
 
-// A browser allows sound only after a click, a tap or a key, so each of those calls this.
+// A browser allows sound only after a click, a tap or a key, so each of those calls this. The call
+// that loads the Duet stays to feed it, since a Kept ends with the action that made it.
 pub action wake() {
-  restart if running
+  overlap if running
 
   state = Audio.state()
   if state is not :available {
     @trouble = if state is :muted { none } else { :cannot_start }
   } else if @context is some(context) {
-    if context.state != :running {
-      await context.resume() catch _ { @trouble = :cannot_start }
-    }
+    if await refuses_to_run(context) { @trouble = :cannot_start }
+  } else if await load() is some(duet) {
+    @trouble = none
+    await feed(duet)
   } else {
-    speak()
+    @trouble = :not_loaded
   }
 }
 
-action speak() {
-  restart if running
+fn refuses_to_run(context: AudioContext) -> Bool {
+  if context.state == :running { return false }
 
+  // Discarding a context also fails a `resume` that's under way, and that's no refusal.
+  await context.resume() catch _ { return @context == context }
+  false
+}
+
+// Returns none if the audio thread's script couldn't be loaded.
+fn load() -> Kept<Duet>? {
   audio = AudioContext()
   @context = audio
   sample_rate = F64(audio.sample_rate)
@@ -63,9 +73,25 @@ action speak() {
     Duet.fill,
     channels: 2,
   )
-  var (node, duet) = kept else return give_up(audio)
+  (node, duet) = take kept else {
+    discard(audio)
+    return none
+  }
+
   node.connect(audio.destination)
-  @trouble = none
+  duet
+}
+
+// A context remembers that its script failed to load, so the next try needs a new one.
+action discard(audio: AudioContext) {
+  overlap if running
+
+  @context = none
+  await audio.close()
+}
+
+// Tells the Duet what the saws are doing, on every frame from now on.
+fn feed(take duet: Kept<Duet>) {
   loop {
     (latest, gain) = (own_saw.sound, (F64(@volume) / 100.0).powi(2))
     (own_cues, partner_cues) = piece.collect_cues()
@@ -77,15 +103,4 @@ action speak() {
       () => { await until own_saw.sound.hushes != latest.hushes },
     )
   }
-}
-
-// A context remembers that its script failed to load, so the next try needs a new one.
-action give_up(audio: AudioContext) {
-  overlap if running
-
-  // Closing it would fail a `resume` that's under way.
-  wake.stop()
-  @context = none
-  @trouble = :not_loaded
-  await audio.close()
 }
