@@ -1,5 +1,8 @@
 import test_tabs { css, open_tab, wait }
-import ./helpers { center_of, is_bowing, open_at, points_of, set_bend, settings, text_of }
+import ./helpers {
+  center_of, hold, hold_knob, is_bowing, is_sounding, open_at, point_to, points_of, set_bend,
+  settings, text_of,
+}
 import ./rules/vector { Vector }
 import ./speaker { Audio }
 
@@ -11,6 +14,21 @@ fn steepest_link(points: [Vector]) -> Int? {
   slopes = List.filled_by(points.size - 1, i => (points[i + 1] - points[i]).angle())
   link = try slopes.find(try slopes.max())
   if 0 < link < slopes.size - 1 { link } else { none }
+}
+
+test "the README's first note goes as it says" {
+  tab = open_at(10)
+  hold(tab, "space", 2s)
+  expect text_of(tab, ".note") == "F♯5" and tab.count(css(".ghost")) == 1
+  expect tab.texts(css(".readout dd"))[..2] == ["742.2 Hz", "14.2 s"]
+  knob = hold_knob(tab)
+  on_g5 = points_of(tab, ".fret[data-note=G5]").min_by(it => (it - knob).length())
+  point_to(tab, on_g5 else panic("there's no fret for G5"))
+  wait(1s)
+  expect text_of(tab, ".note") == "G5" and is_sounding(tab) and center_of(tab, ".knob").y > knob.y
+  point_to(tab, knob + Vector { x: 200.0 })
+  wait(1s)
+  expect text_of(tab, ".note") == "No S" and tab.count(css(".clank")) == 1
 }
 
 test "the sweet spot is marked where the drawn blade reverses" {

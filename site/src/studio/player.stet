@@ -1,4 +1,4 @@
-// What the player can do at a stroke. The knob is in knob.stet, and the held controls in held.stet.
+// What a key, a button or a slider does to the saw. The controls that are held are in held.stet.
 import ../rules/bend { Bend }
 import ../rules/grip { is_freshly_pinned }
 import ../rules/saw { Saw }
