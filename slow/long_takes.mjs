@@ -36,7 +36,10 @@ function instrumentPage() {
       bubbles: true, pointerId: 1, buttons: 1, clientX: x, clientY: y + 40 * Math.sin(now / 700),
     }));
     point("pointerdown", 0);
-    window.onFrame = (now) => document.querySelector(".recording") && point("pointermove", now);
+
+    // The recording ends at the first frame after three minutes, and a move in that gap isn't in the take.
+    const end = performance.now() + 179_950;
+    window.onFrame = (now) => now < end && point("pointermove", now);
   };
 }
 
